@@ -1,0 +1,13 @@
+# Notes
+
+## Open questions
+- **Does "the next Monday" move a date that's already a Monday?** SPEC.md doesn't say, so there's a step for each reading. `:next` always moves, and `:on_or_after` stays.
+- **What happens at the ends of the calendar?** Dates are `time.Date`s, of the years 0 to 9999. A rule gives no date if its result is outside them, but its steps may pass outside on the way. Otherwise "a day later, then a day earlier" couldn't be simplified to nothing. So there a chain can give a date where its steps, applied one at a time, give none.
+
+## Rules that must always hold
+1. Each step gives the date that a person with a calendar would.
+2. A chained rule gives the same date as its steps applied in turn.
+3. Simplifying a rule never changes a date that it gives.
+4. Running backward returns exactly the dates that lead to the target, which may be none.
+5. Rules called different come with a date on which they differ, and rules called equal agree on every date.
+6. No date has a delay below the shortest or above the longest, and some date has each.
