@@ -1,0 +1,53 @@
+// The Gregorian calendar, continued without end in both directions, so that a rule can pass outside
+// the years of a time.Date on the way to its result.
+//
+// A day is a count from January 1, 1970, as in Date.day_number. A month is a count from January of
+// the year 0. Anything outside the first 400 years is looked up at its place in that first cycle.
+
+part proofs/calendar
+
+import time { Date }
+
+// Dates and weekdays both repeat after 400 years, since that's a whole number of weeks.
+pub const cycle_days = 146_097
+pub const cycle_months = 4800
+
+// The range of a time.Date, from 0000-01-01 to 9999-12-31.
+pub const first_day = -719_528
+pub const last_day = 2_932_896
+
+// Returns the month that a day is in.
+pub fn month_of(day: Int) -> Int {
+  claim result == exact_month_of(day)
+
+  elapsed = day - first_day
+  date = Date.from_day_number(first_day + elapsed.floor_mod(cycle_days))
+  elapsed.floor_div(cycle_days) * cycle_months + date.year * 12 + date.month - 1
+}
+
+// Returns the first day of a month.
+pub fn month_start(month: Int) -> Int {
+  claim result == exact_month_start(month)
+
+  in_cycle = month.floor_mod(cycle_months)
+  first = Date { year: in_cycle / 12, month: in_cycle % 12 + 1, day: 1 }
+  month.floor_div(cycle_months) * cycle_days + first.day_number()
+}
+
+// Claims use the exact_ functions, whose numbers can't overflow.
+
+pub spec fn exact_month_of(day: Int) -> Int {
+  opaque
+
+  elapsed = day - first_day
+  date = time.date_of_epoch_day(first_day + elapsed.floor_mod(cycle_days))
+  elapsed.floor_div(cycle_days) * cycle_months + date.year * 12 + date.month - 1
+}
+
+pub spec fn exact_month_start(month: Int) -> Int {
+  opaque
+
+  in_cycle = month.floor_mod(cycle_months)
+  first = Date { year: in_cycle / 12, month: in_cycle % 12 + 1, day: 1 }
+  month.floor_div(cycle_months) * cycle_days + time.epoch_day(first)
+}
