@@ -1,0 +1,110 @@
+// The steps that a rule is made of, and where each one takes a day of the endless calendar.
+
+import ./calendar { exact_month_of, exact_month_start, month_of, month_start }
+
+// An offset can reach from any Date to any other.
+pub type DayOffset = Int where -3_652_424 <= it <= 3_652_424
+pub type MonthOffset = Int where -119_999 <= it <= 119_999
+
+pub type Weekday = monday | tuesday | wednesday | thursday | friday | saturday | sunday
+
+// Quarters begin in January, April, July and October.
+pub table Period | months: Int {
+  month          | 1
+  quarter        | 3
+  year           | 12
+}
+
+pub type Step =
+  | days(DayOffset)        // Later by this many days, or earlier if it's negative.
+  | months(MonthOffset)    // To the same day of another month, or its last day if it's too short.
+  | start_of(Period)       // To the first day of the period that the date is in.
+  | end_of(Period)         // To the last day of that period.
+  | next(Weekday)          // 1 to 7 days later.
+  | on_or_after(Weekday)   // 0 to 6 days later.
+  | previous(Weekday)      // 1 to 7 days earlier.
+  | on_or_before(Weekday)  // 0 to 6 days earlier.
+
+// January 5, 1970.
+const a_monday = 4
+
+// Returns the day that the steps lead to, when each starts from the result of the one before.
+pub fn follow(steps: [Step], start: Int) -> Int {
+  claim result == exact_follow(steps, start)
+
+  var day = start
+  for at, step in steps {
+    invariant day == exact_follow(steps[..at], start)
+
+    day = move(step, day)
+  }
+
+  day
+}
+
+fn move(step: Step, day: Int) -> Int {
+  claim result == exact_move(step, day)
+
+  match step {
+    :days(count) => day + count
+    :months(count) => {
+      month = month_of(day)
+      same_day = month_start(month + count) + day - month_start(month)
+      min(same_day, month_start(month + count + 1) - 1)
+    }
+    :start_of(period) => month_start(first_month(period, day))
+    :end_of(period) => month_start(first_month(period, day) + period.months) - 1
+    :next(weekday) => first_from(day + 1, weekday)
+    :on_or_after(weekday) => first_from(day, weekday)
+    :previous(weekday) => first_from(day - 7, weekday)
+    :on_or_before(weekday) => first_from(day - 6, weekday)
+  }
+}
+
+// Returns the first month of the period that a day is in.
+fn first_month(period: Period, day: Int) -> Int {
+  month = month_of(day)
+  month - month.floor_mod(period.months)
+}
+
+// Returns the first day that falls on this weekday, and isn't before `earliest`.
+fn first_from(earliest: Int, weekday: Weekday) -> Int {
+  earliest + (a_monday + Int(weekday) - earliest).floor_mod(7)
+}
+
+// Claims use the exact_ functions, whose numbers can't overflow.
+
+pub spec fn exact_follow(steps: [Step], start: Int) -> Int {
+  last = steps.last() else return start
+  exact_move(last, exact_follow(steps[..steps.size - 1], start))
+}
+
+pub spec fn exact_move(step: Step, day: Int) -> Int {
+  month = exact_month_of(day)
+  match step {
+    :days(count) => day + count
+    :months(count) => {
+      length = exact_month_start(month + count + 1) - exact_month_start(month + count)
+      exact_month_start(month + count) + min(day - exact_month_start(month), length - 1)
+    }
+    :start_of(period) => exact_month_start(exact_first_month(period, month))
+    :end_of(period) => exact_month_start(exact_first_month(period, month) + period.months) - 1
+    :next(weekday) => day + 7 - days_since(weekday, day)
+    :on_or_after(weekday) => day + 6 - days_since(weekday, day - 1)
+    :previous(weekday) => day - 1 - days_since(weekday, day - 1)
+    :on_or_before(weekday) => day - days_since(weekday, day)
+  }
+}
+
+pub spec fn exact_first_month(period: Period, month: Int) -> Int {
+  match period {
+    :month => month
+    :quarter => month.floor_div(3) * 3
+    :year => month.floor_div(12) * 12
+  }
+}
+
+// This is 0 if the day falls on that weekday.
+pub spec fn days_since(weekday: Weekday, day: Int) -> Int {
+  (day - a_monday - Int(weekday)).floor_mod(7)
+}

@@ -1,0 +1,53 @@
+import daterules { Rule, Step }
+import time { Date }
+import ./helpers { SmallSteps, date, rule_of }
+import ./model
+
+fn moved(start: Str, step: Step) -> Text {
+  if Rule([step]).apply(date(start)) is some(end) { "{end}" } else { "none" }
+}
+
+// January 8, 2027 is a Friday.
+test moved {
+  "2027-01-08", :days(30)                => "2027-02-07"
+  "2027-01-08", :days(-8)                => "2026-12-31"
+  "2027-01-31", :months(1)               => "2027-02-28"
+  "2027-02-28", :months(1)               => "2027-03-28"
+  "2028-03-31", :months(-1)              => "2028-02-29"
+  "2096-02-29", :months(48)              => "2100-02-28"
+  "2027-05-20", :start_of(:month)        => "2027-05-01"
+  "2027-05-20", :start_of(:quarter)      => "2027-04-01"
+  "2027-05-20", :start_of(:year)         => "2027-01-01"
+  "2000-02-01", :end_of(:month)          => "2000-02-29"
+  "2027-06-30", :end_of(:quarter)        => "2027-06-30"
+  "2027-05-20", :end_of(:year)           => "2027-12-31"
+  "2027-01-08", :next(:friday)           => "2027-01-15"
+  "2027-01-08", :next(:saturday)         => "2027-01-09"
+  "2027-01-08", :on_or_after(:friday)    => "2027-01-08"
+  "2027-01-08", :on_or_after(:thursday)  => "2027-01-14"
+  "2027-01-08", :previous(:friday)       => "2027-01-01"
+  "2027-01-08", :previous(:thursday)     => "2027-01-07"
+  "2027-01-08", :on_or_before(:friday)   => "2027-01-08"
+  "2027-01-08", :on_or_before(:saturday) => "2027-01-02"
+  "0000-01-01", :days(3_652_424)         => "9999-12-31"
+  "9999-12-31", :months(-119_999)        => "0000-01-31"
+  "9999-12-31", :end_of(:year)           => "9999-12-31"
+  "9999-12-31", :days(1)                 => "none"
+  "0000-01-31", :months(-1)              => "none"
+}
+
+test "thirty days after month end, moved to the next Monday" {
+  due = Rule([:end_of(:month), :days(30), :on_or_after(:monday)])
+  expect due.apply(date("2027-01-08")) == date("2027-03-08")
+}
+
+test "a rule may pass outside the calendar on its way" {
+  expect Rule([:days(1), :previous(:friday)]).apply(date("9999-12-31")) == date("9999-12-31")
+  expect Rule([:months(-1), :end_of(:year), :days(1)]).apply(date("0000-01-15"))
+    == date("0000-01-01")
+}
+
+test "a rule gives the date that turning a calendar's pages does" (steps: SmallSteps, start: Date) {
+  rule = rule_of(steps)
+  expect rule.apply(start) == model.apply(rule, start)
+}

@@ -1,0 +1,75 @@
+// A slow model that turns the pages of a calendar one day at a time. It shares no arithmetic with
+// the package or with std's dates, and its years have no limits.
+
+import daterules { Period, Rule, Step, Weekday }
+import time { Date }
+
+data Page { year: Int, month: Int, day: Int }
+
+pub fn apply(rule: Rule, start: Date) -> Date? {
+  var page = Page { year: start.year, month: start.month, day: start.day }
+  for step in rule.steps { page = page.after(step) }
+  Date.of(page.year, page.month, page.day)
+}
+
+fn Page.after(self, step: Step) -> Page {
+  match step {
+    :days(count) => {
+      var page = self
+      for _ in 0..count.abs() { page = page.turned(count.sign()) }
+      page
+    }
+    :months(count) => {
+      var page = self
+      for _ in 0..count.abs() { page = page.in_adjacent_month(count.sign()) }
+      Page { ..page, day: min(@day, page.month_length()) }
+    }
+    :start_of(period) => @turned_until(-1, page => page.starts(period))
+    :end_of(period) => @turned_until(1, page => page.turned(1).starts(period))
+    :next(weekday) => @turned(1).turned_until(1, page => page.weekday() == weekday)
+    :on_or_after(weekday) => @turned_until(1, page => page.weekday() == weekday)
+    :previous(weekday) => @turned(-1).turned_until(-1, page => page.weekday() == weekday)
+    :on_or_before(weekday) => @turned_until(-1, page => page.weekday() == weekday)
+  }
+}
+
+fn Page.turned_until(self, direction: Int, is_wanted: fn(Page) -> Bool) -> Page {
+  var page = self
+  while not is_wanted(page) { page = page.turned(direction) }
+  page
+}
+
+fn Page.turned(self, direction: Int) -> Page {
+  if 1 <= @day + direction <= @month_length() { return Page { ..self, day: @day + direction } }
+  page = @in_adjacent_month(direction)
+  Page { ..page, day: if direction > 0 { 1 } else { page.month_length() } }
+}
+
+fn Page.in_adjacent_month(self, direction: Int) -> Page {
+  match @month + direction {
+    0 => Page { ..self, year: @year - 1, month: 12 }
+    13 => Page { ..self, year: @year + 1, month: 1 }
+    else => Page { ..self, month: @month + direction }
+  }
+}
+
+fn Page.month_length(self) -> Int {
+  is_leap = @year % 4 == 0 and (@year % 100 != 0 or @year % 400 == 0)
+  [31, if is_leap { 29 } else { 28 }, 31, 30, 31, 30, 31, 31, 30, 31, 30, 31][@month - 1]
+}
+
+fn Page.starts(self, period: Period) -> Bool {
+  @day == 1 and match period {
+    :month => true
+    :quarter => @month is 1 | 4 | 7 | 10
+    :year => @month == 1
+  }
+}
+
+// Zeller's congruence, which counts from Saturday.
+fn Page.weekday(self) -> Weekday {
+  (year, month) = if @month < 3 { (@year - 1, @month + 12) } else { (@year, @month) }
+  leap_days = year.floor_div(4) - year.floor_div(100) + year.floor_div(400)
+  from_saturday = @day + 13 * (month + 1) / 5 + year + leap_days
+  Weekday.all[(from_saturday + 5).floor_mod(7)]
+}
