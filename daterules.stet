@@ -31,6 +31,13 @@ pub fn Rule.apply(self, start: Date) -> Date? {
   Date.from_day_number(try time.DayNumber.of(day))
 }
 
+// Returns the rule that applies this one, and then `later` to its result.
+pub fn Rule.then(self, later: Rule) -> Rule {
+  claim result.steps == @steps + later.steps
+
+  Rule { steps: @steps + later.steps }
+}
+
 // What `apply` returns, for use in claims.
 pub spec fn Rule.outcome(self, start: Date) -> Date? {
   day = exact_follow(@steps, time.epoch_day(start))

@@ -1,5 +1,7 @@
 // The steps that a rule is made of, and where each one takes a day of the endless calendar.
 
+part proofs/step
+
 import ./calendar { exact_month_of, exact_month_start, month_of, month_start }
 
 // An offset can reach from any Date to any other.
