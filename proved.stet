@@ -1,8 +1,97 @@
 // Laws about the package's public calls. This file is only here for its proofs.
 
 import time { Date }
+import ./core/calendar
 import ./core/step
-import ./daterules { Rule }
+import ./daterules { DayOffset, MonthOffset, Period, Rule, Weekday }
+
+// The first laws say what each step does in the time package's terms, so that they share nothing
+// with the definitions that the other claims are written in.
+
+pub proof fn a_day_offset_adds_days(count: DayOffset, start: Date) {
+  claim Rule([:days(count)]).apply(start) == start.plus_days(count)
+}
+
+pub proof fn a_month_offset_adds_months(count: MonthOffset, start: Date) {
+  claim Rule([:months(count)]).apply(start) == start.plus_months(count)
+
+  spec month = start.year * 12 + start.month - 1 + count
+  spec end = step.exact_move(:months(count), time.epoch_day(start))
+  calendar.date_is_on_the_calendar(start)
+  calendar.month_has_its_length(month)
+  calendar.day_is_in_one_month(end, month)
+  calendar.day_is_in_one_month(end, month + 1)
+  calendar.dates_fill_whole_months(end)
+  if start.plus_months(count) is some(expected) {
+    calendar.date_is_on_the_calendar(expected)
+    time.epoch_day_round_trip(expected)
+  }
+}
+
+spec fn first_month(period: Period, date: Date) -> time.Month {
+  match period {
+    :month => date.month
+    :quarter => [1, 1, 1, 4, 4, 4, 7, 7, 7, 10, 10, 10][date.month - 1]
+    :year => 1
+  }
+}
+
+spec fn last_month(period: Period, date: Date) -> time.Month {
+  match period {
+    :month => date.month
+    :quarter => [3, 3, 3, 6, 6, 6, 9, 9, 9, 12, 12, 12][date.month - 1]
+    :year => 12
+  }
+}
+
+pub proof fn a_period_starts_on_its_first_day(period: Period, start: Date) {
+  spec expected = Date { year: start.year, month: first_month(period, start), day: 1 }
+
+  claim Rule([:start_of(period)]).apply(start) == expected
+
+  calendar.date_is_on_the_calendar(start)
+  calendar.date_is_on_the_calendar(expected)
+  prove step.exact_first_month(period, start.year * 12 + start.month - 1)
+    == start.year * 12 + expected.month - 1
+  prove step.exact_move(:start_of(period), time.epoch_day(start)) == time.epoch_day(expected)
+  one_step_gives(:start_of(period), start, expected)
+}
+
+pub proof fn a_period_ends_on_its_last_day(period: Period, start: Date) {
+  spec month = last_month(period, start)
+  spec expected = Date { year: start.year, month, day: time.month_length(start.year, month) }
+
+  claim Rule([:end_of(period)]).apply(start) == expected
+
+  calendar.date_is_on_the_calendar(start)
+  calendar.date_is_on_the_calendar(expected)
+  calendar.month_has_its_length(start.year * 12 + month - 1)
+  prove step.exact_first_month(period, start.year * 12 + start.month - 1) + period.months
+    == start.year * 12 + month
+  prove step.exact_move(:end_of(period), time.epoch_day(start)) == time.epoch_day(expected)
+  one_step_gives(:end_of(period), start, expected)
+}
+
+proof fn one_step_gives(only: step.Step, start: Date, end: Date) {
+  require step.exact_move(only, time.epoch_day(start)) == time.epoch_day(end)
+
+  claim Rule([only]).apply(start) == end
+
+  time.epoch_day_round_trip(end)
+}
+
+// Any seven days in a row have each weekday once, so this settles which date a move gives.
+pub proof fn a_weekday_move_finds_its_weekday(weekday: Weekday, start: Date, days: Int) {
+  require start.plus_days(days) is some(end) and end.weekday() == Int(weekday) + 1
+
+  spec end = start.plus_days(days)
+  claim if 1 <= days <= 7 { Rule([:next(weekday)]).apply(start) == end }
+  claim if 0 <= days <= 6 { Rule([:on_or_after(weekday)]).apply(start) == end }
+  claim if -7 <= days <= -1 { Rule([:previous(weekday)]).apply(start) == end }
+  claim if -6 <= days <= 0 { Rule([:on_or_before(weekday)]).apply(start) == end }
+
+  time.date_round_trip_from_day(time.epoch_day(start) + days)
+}
 
 pub proof fn a_chain_is_its_parts_in_turn(first: Rule, second: Rule, start: Date) {
   claim if first.apply(start) is some(middle) {

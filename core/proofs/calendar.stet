@@ -34,3 +34,20 @@ pub proof fn day_is_in_one_month(day: Int, month: Int) {
   months_are_in_order(month, exact_month_of(day))
   months_are_in_order(exact_month_of(day) + 1, month)
 }
+
+// The endless calendar agrees with the time package on every Date.
+pub proof fn date_is_on_the_calendar(date: Date) {
+  spec month = date.year * 12 + date.month - 1
+
+  claim exact_month_of(time.epoch_day(date)) == month
+  claim exact_month_start(month) + date.day - 1 == time.epoch_day(date)
+
+  prove exact_month_start(month) + date.day - 1 == time.epoch_day(date)
+  month_has_its_length(month)
+  day_is_in_one_month(time.epoch_day(date), month)
+  day_is_in_one_month(time.epoch_day(date), month + 1)
+}
+
+pub proof fn dates_fill_whole_months(day: Int) {
+  claim (first_day <= day <= last_day) == (0 <= exact_month_of(day) < 120_000)
+}
