@@ -3,6 +3,7 @@
 pub module
 
 import time { Date }
+import ./core/backward
 import ./core/calendar { first_day, last_day }
 import ./core/step { exact_follow, follow }
 
@@ -36,6 +37,19 @@ pub fn Rule.then(self, later: Rule) -> Rule {
   claim result.steps == @steps + later.steps
 
   Rule { steps: @steps + later.steps }
+}
+
+// Runs the rule backward, and lists every date that leads to the target, which may be none. The
+// dates are consecutive, and the earliest is first.
+pub fn Rule.starts_for(self, target: Date) -> List<Date> {
+  claim every start: Date { result.has(start) == (@outcome(start) == target) } by {
+    time.date_round_trip_from_day(exact_follow(@steps, time.epoch_day(start)))
+    time.epoch_day_round_trip(target)
+  }
+
+  claim every i in 1..result.size { time.days_between(result[i - 1], result[i]) == 1 }
+
+  backward.starts_for(@steps, target.day_number())
 }
 
 // What `apply` returns, for use in claims.

@@ -1,0 +1,44 @@
+import daterules { Rule }
+import time { Date }
+import ./helpers { SmallSteps, date, rule_of }
+import ./model
+
+test "several dates can lead to one target" {
+  expect Rule([:months(1)]).starts_for(date("2027-02-28"))
+    == date("2027-01-28").through(date("2027-01-31"))
+  expect Rule([:end_of(:year)]).starts_for(date("2028-12-31")).size == 366
+
+  due = Rule([:end_of(:month), :days(30), :on_or_after(:monday)])
+  expect due.starts_for(date("2027-03-08")) == date("2027-01-01").through(date("2027-01-31"))
+}
+
+test "no date may lead to a target" {
+  expect Rule([:months(1)]).starts_for(date("2027-03-30")).is_empty()
+  expect Rule([:next(:friday)]).starts_for(date("2027-01-09")).is_empty()
+}
+
+test "running backward stops at the ends of the calendar" {
+  first = date("0000-01-01")
+  last = date("9999-12-31")
+  expect Rule([]).starts_for(first) == [first] and Rule([]).starts_for(last) == [last]
+  expect Rule([:days(1)]).starts_for(first).is_empty()
+  expect Rule([:days(-1)]).starts_for(last).is_empty()
+  expect Rule([:next(:monday)]).starts_for(date("0000-01-03")) == [first, date("0000-01-02")]
+  expect Rule([:days(-3_652_424)]).starts_for(first) == [last]
+}
+
+test "the model agrees on each start, and on the days either side" (
+  steps: SmallSteps,
+  start: Date,
+) {
+  rule = rule_of(steps)
+  target = model.apply(rule, start) else return
+  starts = rule.starts_for(target)
+  expect starts.has(start)
+
+  first = starts[0]
+  last = starts[starts.size - 1]
+  for candidate in (first.plus_days(-1) else first).through(last.plus_days(1) else last) {
+    expect starts.has(candidate) == (model.apply(rule, candidate) == target)
+  }
+}
