@@ -5,6 +5,7 @@ pub module
 import time { Date }
 import ./core/backward
 import ./core/calendar { first_day, last_day }
+import ./core/cycle
 import ./core/step { exact_follow, follow }
 
 pub type Step = step.Step
@@ -12,6 +13,8 @@ pub type Period = step.Period
 pub type Weekday = step.Weekday
 pub type DayOffset = step.DayOffset
 pub type MonthOffset = step.MonthOffset
+pub type Delay = cycle.Delay
+pub type Delays = cycle.Delays
 
 // A function from dates to dates, which takes its steps from first to last.
 pub type Rule { pub readonly steps: List<Step> }
@@ -42,18 +45,45 @@ pub fn Rule.then(self, later: Rule) -> Rule {
 // Runs the rule backward, and lists every date that leads to the target, which may be none. The
 // dates are consecutive, and the earliest is first.
 pub fn Rule.starts_for(self, target: Date) -> List<Date> {
-  claim every start: Date { result.has(start) == (@outcome(start) == target) } by {
-    time.date_round_trip_from_day(exact_follow(@steps, time.epoch_day(start)))
-    time.epoch_day_round_trip(target)
-  }
-
+  claim every start: Date { result.has(start) == (@outcome(start) == target) }
   claim every i in 1..result.size { time.days_between(result[i - 1], result[i]) == 1 }
 
+  proof outcomes_are_exact(self)
+  proof time.epoch_day_round_trip(target)
   backward.starts_for(@steps, target.day_number())
+}
+
+// Returns the fewest and the most days from any start to its result, each with a start that has
+// that delay. It returns none only if the rule takes every date outside the years 0 to 9999.
+pub fn Rule.delays(self) -> Delays? {
+  claim if result is some(found) { @has_delay(found.shortest) and @has_delay(found.longest) }
+  claim every start: Date {
+    if @outcome(start) is some(end) {
+      result is some(found)
+        and found.shortest.days <= time.days_between(start, end) <= found.longest.days
+    }
+  }
+
+  proof outcomes_are_exact(self)
+  cycle.delays(@steps)
 }
 
 // What `apply` returns, for use in claims.
 pub spec fn Rule.outcome(self, start: Date) -> Date? {
   day = exact_follow(@steps, time.epoch_day(start))
   if first_day <= day <= last_day { time.date_of_epoch_day(day) } else { none }
+}
+
+spec fn Rule.has_delay(self, delay: Delay) -> Bool {
+  @outcome(delay.start) is some(end) and time.days_between(delay.start, end) == delay.days
+}
+
+proof fn outcomes_are_exact(rule: Rule) {
+  claim every start: Date {
+    if rule.outcome(start) is some(end) {
+      time.epoch_day(end) == exact_follow(rule.steps, time.epoch_day(start))
+    }
+  } by {
+    time.date_round_trip_from_day(exact_follow(rule.steps, time.epoch_day(start)))
+  }
 }

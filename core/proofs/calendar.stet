@@ -51,3 +51,12 @@ pub proof fn date_is_on_the_calendar(date: Date) {
 pub proof fn dates_fill_whole_months(day: Int) {
   claim (first_day <= day <= last_day) == (0 <= exact_month_of(day) < 120_000)
 }
+
+pub proof fn month_of_repeats(day: Int, cycles: Int) {
+  claim exact_month_of(day + cycles * cycle_days) == exact_month_of(day) + cycles * cycle_months
+}
+
+pub proof fn month_start_repeats(month: Int, cycles: Int) {
+  claim exact_month_start(month + cycles * cycle_months)
+    == exact_month_start(month) + cycles * cycle_days
+}

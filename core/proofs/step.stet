@@ -45,3 +45,37 @@ proof fn move_keeps_order(step: Step, earlier: Int, later: Int) {
     else => {}
   }
 }
+
+// A start that's 400 years later leads to a result that's 400 years later.
+pub proof fn follow_repeats(steps: [Step], day: Int, cycles: Int) {
+  spec shift = cycles * calendar.cycle_days
+
+  claim exact_follow(steps, day + shift) == exact_follow(steps, day) + shift
+
+  if steps.last() is some(last) {
+    spec others = steps[..steps.size - 1]
+    follow_repeats(others, day, cycles)
+    move_repeats(last, exact_follow(others, day), cycles)
+  }
+}
+
+proof fn move_repeats(step: Step, day: Int, cycles: Int) {
+  spec shift = cycles * calendar.cycle_days
+
+  claim exact_move(step, day + shift) == exact_move(step, day) + shift
+
+  spec month = exact_month_of(day)
+  calendar.month_of_repeats(day, cycles)
+  match step {
+    :months(count) => {
+      calendar.month_start_repeats(month, cycles)
+      calendar.month_start_repeats(month + count, cycles)
+      calendar.month_start_repeats(month + count + 1, cycles)
+    }
+    :start_of(period) => calendar.month_start_repeats(exact_first_month(period, month), cycles)
+    :end_of(period) => {
+      calendar.month_start_repeats(exact_first_month(period, month) + period.months, cycles)
+    }
+    else => {}
+  }
+}

@@ -1,0 +1,130 @@
+// Answers questions about every date by trying one 400-year cycle. Steps move a date by as many
+// days as they move the same date of any other cycle, so each day stands for 25 dates.
+
+import time { Date, DayNumber }
+import ./calendar { cycle_days, first_day, last_day }
+import ./step { Step, exact_follow, follow }
+
+// January 1, 2000. Any cycle would do, and this one gives examples that look familiar.
+const cycle_start = 10_957
+const cycle_end = cycle_start + cycle_days
+
+type CycleDay = Int where cycle_start <= it < cycle_end
+
+// The days from a start to its result, which are negative if the result is earlier.
+pub data Delay { days: Int, start: Date }
+pub data Delays { shortest: Delay, longest: Delay }
+
+// Returns none if the steps take every date off the calendar.
+pub fn delays(steps: [Step]) -> Delays? {
+  claim if result is some(found) {
+    occurs(steps, found.shortest) and occurs(steps, found.longest)
+  }
+
+  claim every start: Date {
+    if has_result(steps, start) { covers(result, exact_delay(steps, start)) }
+  }
+
+  var found: Delays? = none
+  for day in cycle_start..cycle_end {
+    invariant if found is some(ends) {
+      occurs(steps, ends.shortest) and occurs(steps, ends.longest)
+    }
+
+    invariant every start: Date {
+      if cycle_day(start) < day and has_result(steps, start) {
+        covers(found, exact_delay(steps, start))
+      }
+    }
+
+    delay = delay_on(steps, day) else continue
+    found = widened(found, delay)
+  }
+
+  found
+}
+
+fn widened(found: Delays?, delay: Delay) -> Delays {
+  Delays { shortest, longest } = found else return Delays { shortest: delay, longest: delay }
+  Delays {
+    shortest: if delay.days < shortest.days { delay } else { shortest },
+    longest: if delay.days > longest.days { delay } else { longest },
+  }
+}
+
+// Returns the delay of the dates that a day stands for, or none if none of them has a result.
+fn delay_on(steps: [Step], day: CycleDay) -> Delay? {
+  claim if result is some(delay) { occurs(steps, delay) }
+  claim every start: Date {
+    if cycle_day(start) == day and has_result(steps, start) {
+      result is some(delay) and delay.days == exact_delay(steps, start)
+    }
+  }
+
+  days = follow(steps, day) - day
+  prove every start: Date {
+    if cycle_day(start) == day { exact_delay(steps, start) == days }
+  } by {
+    delay_repeats(steps, start)
+  }
+
+  Delay { days, start: try date_with_room(day, days) }
+}
+
+// Of the dates that a day stands for, returns the nearest that can move by `days` and still be a
+// Date. That's the day itself, unless it has to move by thousands of years.
+fn date_with_room(day: CycleDay, days: Int) -> Date? {
+  claim if result is some(start) { cycle_day(start) == day and has_room(start, days) }
+  claim if result is none {
+    every start: Date { not (cycle_day(start) == day and has_room(start, days)) }
+  } by {
+    time.epoch_day_round_trip(start)
+  }
+
+  end = day + days
+  cycles = if end < first_day {
+    (first_day - end).ceil_div(cycle_days)
+  } else if end > last_day {
+    (last_day - end).floor_div(cycle_days)
+  } else {
+    0
+  }
+
+  start = try DayNumber.of(day + cycles * cycle_days)
+  proof time.date_round_trip_from_day(start)
+  Date.from_day_number(start)
+}
+
+// The claims above are written in terms of these definitions.
+
+pub spec fn exact_delay(steps: [Step], start: Date) -> Int {
+  exact_follow(steps, time.epoch_day(start)) - time.epoch_day(start)
+}
+
+pub spec fn has_result(steps: [Step], start: Date) -> Bool {
+  has_room(start, exact_delay(steps, start))
+}
+
+spec fn has_room(start: Date, days: Int) -> Bool {
+  first_day <= time.epoch_day(start) + days <= last_day
+}
+
+spec fn occurs(steps: [Step], delay: Delay) -> Bool {
+  has_result(steps, delay.start) and exact_delay(steps, delay.start) == delay.days
+}
+
+spec fn covers(found: Delays?, days: Int) -> Bool {
+  found is some(ends) and ends.shortest.days <= days <= ends.longest.days
+}
+
+// The day that stands for a date.
+spec fn cycle_day(date: Date) -> Int {
+  cycle_start + (time.epoch_day(date) - cycle_start).floor_mod(cycle_days)
+}
+
+proof fn delay_repeats(steps: [Step], start: Date) {
+  claim exact_delay(steps, start) == exact_follow(steps, cycle_day(start)) - cycle_day(start)
+
+  cycles = (time.epoch_day(start) - cycle_start).floor_div(cycle_days)
+  step.follow_repeats(steps, cycle_day(start), cycles)
+}

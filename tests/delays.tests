@@ -1,0 +1,46 @@
+import daterules { Delay, Rule, Step }
+import time { Date }
+import ./helpers { SmallSteps, date, rule_of }
+import ./model
+
+fn delay_range(steps: List<Step>) -> (Int, Int)? {
+  delays = try Rule(steps).delays()
+  (delays.shortest.days, delays.longest.days)
+}
+
+test delay_range {
+  []                           => (0, 0)
+  [:next(:friday)]             => (1, 7)
+  [:months(1)]                 => (28, 31)
+  [:start_of(:year)]           => (-365, 0)
+  [:months(48)]                => (1460, 1461)
+  [:months(4800)]              => (146_097, 146_097)
+  [:end_of(:month), :days(30), :on_or_after(:monday)] => (30, 66)
+  [:days(3_652_424), :days(1)] => none
+}
+
+test "a delay comes with its first start from the year 2000 on" {
+  expect Rule([:months(48)]).delays()?.shortest == Delay { days: 1460, start: date("2096-02-29") }
+}
+
+test "only the dates that have a result count" {
+  // Only January of the year 0 has one, and its days all move equally far.
+  delays = Rule([:months(119_999)]).delays() else panic("January has results")
+  expect delays.shortest == Delay { days: 3_652_394, start: date("0000-01-01") }
+  expect delays.longest == delays.shortest
+  expect Rule([:days(-3_652_424)]).delays()?.longest.start == date("9999-12-31")
+}
+
+test "the model finds both delays, and none outside them" (steps: SmallSteps, starts: List<Date>) {
+  set_time_limit(120s)
+  rule = rule_of(steps)
+  delays = rule.delays() else panic("small steps have results")
+  for delay in [delays.shortest, delays.longest] {
+    expect model.apply(rule, delay.start) == delay.start.plus_days(delay.days)
+  }
+
+  for start in starts {
+    end = model.apply(rule, start) else continue
+    expect delays.shortest.days <= time.days_between(start, end) <= delays.longest.days
+  }
+}
