@@ -17,7 +17,10 @@ pub type Delay = cycle.Delay
 pub type Delays = cycle.Delays
 
 // A function from dates to dates, which takes its steps from first to last.
-pub type Rule { pub readonly steps: List<Step> }
+//
+// The field is private so that callers get no `==`, which would compare how two rules are written
+// and not the dates that they give. They use `is_same_as`.
+pub type Rule { steps: List<Step> }
 
 // With no steps, the rule leaves every date as it is.
 pub fn Rule.new(take steps: List<Step>) -> Rule {
@@ -25,6 +28,8 @@ pub fn Rule.new(take steps: List<Step>) -> Rule {
 
   Rule { steps }
 }
+
+pub fn Rule.steps(self) -> [Step] { @steps }
 
 // Returns the date that the rule leads to, or none if that's outside the years 0 to 9999. Only the
 // result has to be in those years, and not the dates on the way to it.
@@ -66,6 +71,26 @@ pub fn Rule.delays(self) -> Delays? {
 
   proof outcomes_are_exact(self)
   cycle.delays(@steps)
+}
+
+// Returns a date for which the two rules give different results, or none if they agree on every
+// date.
+pub fn Rule.find_difference(self, other: Rule) -> Date? {
+  claim if result is some(start) { @outcome(start) != other.outcome(start) }
+  claim if result is none {
+    every start: Date { @outcome(start) == other.outcome(start) }
+  }
+
+  proof outcomes_are_exact(self)
+  proof outcomes_are_exact(other)
+  cycle.find_difference(@steps, other.steps)
+}
+
+// Whether the two rules agree on every date, however they're written.
+pub fn Rule.is_same_as(self, other: Rule) -> Bool {
+  claim result == every start: Date { @outcome(start) == other.outcome(start) }
+
+  @find_difference(other) is none
 }
 
 // What `apply` returns, for use in claims.

@@ -98,6 +98,6 @@ pub proof fn a_chain_is_its_parts_in_turn(first: Rule, second: Rule, start: Date
     first.then(second).apply(start) == second.apply(middle)
   }
 
-  step.follow_in_turn(first.steps, second.steps, time.epoch_day(start))
-  time.date_round_trip_from_day(step.exact_follow(first.steps, time.epoch_day(start)))
+  step.follow_in_turn(first.steps(), second.steps(), time.epoch_day(start))
+  time.date_round_trip_from_day(step.exact_follow(first.steps(), time.epoch_day(start)))
 }

@@ -61,14 +61,53 @@ fn delay_on(steps: [Step], day: CycleDay) -> Delay? {
     }
   }
 
-  days = follow(steps, day) - day
-  prove every start: Date {
-    if cycle_day(start) == day { exact_delay(steps, start) == days }
+  days = days_moved(steps, day)
+  Delay { days, start: try date_with_room(day, days) }
+}
+
+// Returns a date for which two lists of steps give different results, if there is one.
+pub fn find_difference(left: [Step], right: [Step]) -> Date? {
+  claim if result is some(start) { differ(left, right, start) }
+  claim if result is none {
+    every start: Date { not differ(left, right, start) }
+  }
+
+  if left == right { return none }
+  for day in cycle_start..cycle_end {
+    invariant every start: Date {
+      if cycle_day(start) < day { not differ(left, right, start) }
+    }
+
+    if difference_on(left, right, day) is some(start) { return start }
+  }
+
+  none
+}
+
+fn difference_on(left: [Step], right: [Step], day: CycleDay) -> Date? {
+  claim if result is some(start) { differ(left, right, start) }
+  claim if result is none {
+    every start: Date {
+      if cycle_day(start) == day { not differ(left, right, start) }
+    }
+  }
+
+  left_days = days_moved(left, day)
+  right_days = days_moved(right, day)
+  if left_days == right_days { return none }
+
+  // If both results were off the calendar, the caller would see no difference.
+  date_with_room(day, left_days) else date_with_room(day, right_days)
+}
+
+fn days_moved(steps: [Step], day: CycleDay) -> Int {
+  claim every start: Date {
+    if cycle_day(start) == day { exact_delay(steps, start) == result }
   } by {
     delay_repeats(steps, start)
   }
 
-  Delay { days, start: try date_with_room(day, days) }
+  follow(steps, day) - day
 }
 
 // Of the dates that a day stands for, returns the nearest that can move by `days` and still be a
@@ -97,11 +136,11 @@ fn date_with_room(day: CycleDay, days: Int) -> Date? {
 
 // The claims above are written in terms of these definitions.
 
-pub spec fn exact_delay(steps: [Step], start: Date) -> Int {
+spec fn exact_delay(steps: [Step], start: Date) -> Int {
   exact_follow(steps, time.epoch_day(start)) - time.epoch_day(start)
 }
 
-pub spec fn has_result(steps: [Step], start: Date) -> Bool {
+spec fn has_result(steps: [Step], start: Date) -> Bool {
   has_room(start, exact_delay(steps, start))
 }
 
@@ -115,6 +154,11 @@ spec fn occurs(steps: [Step], delay: Delay) -> Bool {
 
 spec fn covers(found: Delays?, days: Int) -> Bool {
   found is some(ends) and ends.shortest.days <= days <= ends.longest.days
+}
+
+spec fn differ(left: [Step], right: [Step], start: Date) -> Bool {
+  exact_delay(left, start) != exact_delay(right, start)
+    and (has_result(left, start) or has_result(right, start))
 }
 
 // The day that stands for a date.

@@ -3,6 +3,9 @@ import time { Date }
 
 pub fn date(text: Str) -> Date { Date.parse(text) else panic("{text} isn't a date") }
 
+// Steps with offsets of any size. There are few, since a test may take them from 146,097 days.
+pub type FewSteps = List<Step> where it.size <= 8
+
 // Steps with offsets that are small enough to walk, and to cancel each other often.
 pub type SmallDays = Int where -70 <= it <= 70
 pub type SmallMonths = Int where -14 <= it <= 14

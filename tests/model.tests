@@ -8,7 +8,7 @@ data Page { year: Int, month: Int, day: Int }
 
 pub fn apply(rule: Rule, start: Date) -> Date? {
   var page = Page { year: start.year, month: start.month, day: start.day }
-  for step in rule.steps { page = page.after(step) }
+  for step in rule.steps() { page = page.after(step) }
   Date.of(page.year, page.month, page.day)
 }
 

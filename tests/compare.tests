@@ -1,0 +1,50 @@
+import daterules { Rule }
+import time { Date }
+import ./helpers { FewSteps, SmallSteps, date, rule_of }
+import ./model
+
+test "rules are equal if they give the same dates, however they're written" {
+  expect Rule([:days(1), :on_or_after(:friday)]).is_same_as(Rule([:next(:friday)]))
+  expect Rule([:start_of(:month), :months(1), :days(-1)]).is_same_as(Rule([:end_of(:month)]))
+  expect Rule([:months(4800)]).is_same_as(Rule([:days(146_097)]))
+  expect not Rule([:next(:friday)]).is_same_as(Rule([:on_or_after(:friday)]))
+}
+
+test "two months isn't one month twice" {
+  twice = Rule([:months(1), :months(1)])
+  expect twice.find_difference(Rule([:months(2)])) == date("2000-01-30")
+}
+
+test "a difference that takes a century to show is found" {
+  expect Rule([:months(48)]).find_difference(Rule([:days(1461)])) == date("2096-02-29")
+}
+
+test "rules that move by thousands of years differ on a date that shows it" {
+  expect Rule([:days(3_652_424)]).find_difference(Rule([:days(3_652_423)])) == date("0000-01-01")
+
+  // The first rule has no results at all, and the second has one.
+  nowhere = Rule([:days(3_652_424), :days(1)])
+  expect nowhere.find_difference(Rule([:days(-3_652_424)])) == date("9999-12-31")
+  expect nowhere.is_same_as(Rule([:days(-3_652_424), :days(-1)]))
+}
+
+test "the model confirms each verdict" (first: SmallSteps, second: SmallSteps, starts: List<Date>) {
+  set_time_limit(120s)
+  left = rule_of(first)
+  right = rule_of(second)
+  if left.find_difference(right) is some(start) {
+    expect model.apply(left, start) != model.apply(right, start)
+    expect not left.is_same_as(right)
+  } else {
+    expect starts.all(start => model.apply(left, start) == model.apply(right, start))
+    expect left.is_same_as(right)
+  }
+}
+
+test "a difference shows whatever the offsets" (first: FewSteps, second: FewSteps) {
+  set_time_limit(120s)
+  left = Rule(first)
+  right = Rule(second)
+  start = left.find_difference(right) else return
+  expect left.apply(start) != right.apply(start)
+}
