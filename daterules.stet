@@ -6,6 +6,7 @@ import time { Date }
 import ./core/backward
 import ./core/calendar { first_day, last_day }
 import ./core/cycle
+import ./core/simplify
 import ./core/step { exact_follow, follow }
 
 pub type Step = step.Step
@@ -45,6 +46,15 @@ pub fn Rule.then(self, later: Rule) -> Rule {
   claim result.steps == @steps + later.steps
 
   Rule { steps: @steps + later.steps }
+}
+
+// Returns a rule that gives the same dates, with steps merged or dropped where that makes it
+// shorter. Two rules that are the same may still be written differently afterward.
+pub fn Rule.simplified(self) -> Rule {
+  claim every start: Date { result.outcome(start) == @outcome(start) }
+  claim result.steps.size <= @steps.size
+
+  Rule { steps: simplify.simplified(@steps) }
 }
 
 // Runs the rule backward, and lists every date that leads to the target, which may be none. The

@@ -110,3 +110,12 @@ pub spec fn exact_first_month(period: Period, month: Int) -> Int {
 pub spec fn days_since(weekday: Weekday, day: Int) -> Int {
   (day - a_monday - Int(weekday)).floor_mod(7)
 }
+
+// In a claim, `every day: Int` would only cover 64 bits.
+pub spec data AnyDay { number: Int }
+
+pub spec fn agree(left: [Step], right: [Step]) -> Bool {
+  every day: AnyDay {
+    exact_follow(left, day.number) == exact_follow(right, day.number)
+  }
+}

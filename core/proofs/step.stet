@@ -79,3 +79,22 @@ proof fn move_repeats(step: Step, day: Int, cycles: Int) {
     else => {}
   }
 }
+
+// Steps can be replaced by others that agree with them, wherever they stand.
+pub proof fn replace_within(before: [Step], removed: [Step], added: [Step], after: [Step]) {
+  require agree(added, removed)
+
+  claim agree(before + added + after, before + removed + after)
+
+  prove every day: AnyDay {
+    exact_follow(before + added + after, day.number)
+      == exact_follow(before + removed + after, day.number)
+  } by {
+    middle = AnyDay { number: exact_follow(before, day.number) }
+    prove exact_follow(added, middle.number) == exact_follow(removed, middle.number)
+    follow_in_turn(before, added, day.number)
+    follow_in_turn(before, removed, day.number)
+    follow_in_turn(before + added, after, day.number)
+    follow_in_turn(before + removed, after, day.number)
+  }
+}
