@@ -1,7 +1,9 @@
 // Shortens a list of steps, by replacing runs of up to three with fewer that do the same.
 
+part proofs/simplify
+
 import ./hop { Hop }
-import ./step { AnyDay, Step, agree, exact_follow }
+import ./step { AnyDay, MonthOffset, Period, Step, agree, exact_follow }
 
 const longest_run = 3
 
@@ -42,7 +44,9 @@ fn shorter_ending(steps: [Step]) -> (Int, List<Step>)? {
 
   for size in 1..=min(longest_run, steps.size) {
     from = steps.size - size
-    if as_one_hop(steps[from..]) is some(shorter) and shorter.size < size { return (from, shorter) }
+    run = steps[from..]
+    shorter = as_one_hop(run) else by_months(run) else continue
+    if shorter.size < size { return (from, shorter) }
   }
 
   none
@@ -62,4 +66,69 @@ fn as_one_hop(run: [Step]) -> List<Step>? {
   }
 
   total.steps()
+}
+
+// Shortens a run of month offsets and boundaries. Two month offsets can't simply be added, since
+// the first may cut the day short: January 31 goes to February 28, and from there to March 28.
+fn by_months(run: [Step]) -> List<Step>? {
+  claim if result is some(steps) { agree(steps, run) }
+
+  match run {
+    [:months(0)] => {
+      proof zero_months_do_nothing()
+      []
+    }
+
+    // A boundary doesn't leave its period, so it makes no difference to a period that's as long.
+    [first, last] if stays_within(first, 0, last) => {
+      proof inner_boundary_is_forgotten(first, 0, last)
+      [last]
+    }
+    [first, :months(count), last] if stays_within(first, count, last) => {
+      proof inner_boundary_is_forgotten(first, count, last)
+      [:months(count), last]
+    }
+
+    // The date is already on the second boundary.
+    [:start_of(long), :start_of(short)] | [:end_of(long), :end_of(short)]
+        if short.months < long.months => {
+      proof shorter_boundary_is_reached(long, short)
+      [run[0]]
+    }
+    [:start_of(long), :months(count), :start_of(short)]
+        if short.months <= long.months and count % short.months == 0 => {
+      proof shorter_start_is_kept(long, count, short)
+      [:start_of(long), :months(count)]
+    }
+
+    // No month cuts the 1st short, and a boundary forgets which day it was.
+    [:start_of(period), :months(first), :months(second)] => {
+      total = try MonthOffset.of(first + second)
+      proof months_add_after_a_start(period, first, second, total)
+      [:start_of(period), :months(total)]
+    }
+    [:months(first), :months(second), last] if period_of(last) is not none => {
+      total = try MonthOffset.of(first + second)
+      proof months_add_before_a_boundary(first, second, total, last)
+      [:months(total), last]
+    }
+
+    [:start_of(period), :months(count), :days(-1)] if count == period.months => {
+      proof end_is_before_next_start(period)
+      [:end_of(period)]
+    }
+    else => none
+  }
+}
+
+// Whether both steps are boundaries, and all of the first one's period falls in one of the last
+// one's when it's moved by this many months.
+fn stays_within(first: Step, months: Int, last: Step) -> Bool {
+  short = period_of(first) else return false
+  long = period_of(last) else return false
+  short.months <= long.months and months % short.months == 0
+}
+
+fn period_of(step: Step) -> Period? {
+  if step is :start_of(period) | :end_of(period) { period } else { none }
 }

@@ -1,6 +1,6 @@
-import daterules { Rule, Step }
+import daterules { Period, Rule, Step }
 import time { Date }
-import ./helpers { SmallSteps, rule_of }
+import ./helpers { SmallSteps, date, rule_of }
 import ./model
 
 fn simplified(steps: List<Step>) -> List<Step> { copy Rule(steps).simplified().steps() }
@@ -18,9 +18,44 @@ test simplified {
   [:days(3_652_424), :days(1), :days(-2)] => [:days(3_652_423)]
 }
 
+test simplified {
+  [:months(0)]                                        => []
+  [:end_of(:month), :start_of(:quarter)]              => [:start_of(:quarter)]
+  [:end_of(:year), :end_of(:month)]                   => [:end_of(:year)]
+  [:start_of(:year), :start_of(:quarter)]             => [:start_of(:year)]
+  [:end_of(:month), :months(1), :end_of(:month)]      => [:months(1), :end_of(:month)]
+  [:start_of(:year), :months(6), :start_of(:quarter)] => [:start_of(:year), :months(6)]
+  [:start_of(:month), :months(2), :months(-2)]        => [:start_of(:month)]
+  [:months(1), :months(1), :months(1), :end_of(:month)] => [:months(3), :end_of(:month)]
+  [:start_of(:quarter), :months(3), :days(-1)]        => [:end_of(:quarter)]
+}
+
+test "steps that only look as if they'd merge are kept" {
+  steps: List<Step> = each(
+    [:months(1), :months(1)],
+    [:months(1), :months(-1)],
+    [:end_of(:month), :months(1), :months(1)],
+    [:start_of(:year), :end_of(:month)],
+    [:end_of(:quarter), :months(1), :end_of(:quarter)],
+    [:start_of(:month), :months(119_999), :months(1)],
+  )
+
+  expect simplified(steps) == steps
+}
+
 test "the model gives the same date after simplifying" (steps: SmallSteps, start: Date) {
   rule = rule_of(steps)
   expect model.apply(rule.simplified(), start) == model.apply(rule, start)
+}
+
+// Generated steps seldom fit one of the rewrites by months, so this tries every run of a few.
+test "the model gives the same dates for every three month steps" {
+  var choices: List<Step> = [:months(-1), :months(1), :months(3), :months(12), :days(-1)]
+  for period in Period.all { choices.extend([:start_of(period), :end_of(period)]) }
+  starts = ["2027-01-31", "2028-02-29", "2027-08-15", "2027-12-01"].map(text => date(text))
+
+  rule = Rule([each(choices), each(choices), each(choices)])
+  expect starts.all(start => model.apply(rule.simplified(), start) == model.apply(rule, start))
 }
 
 test "simplifying again changes nothing" (steps: List<Step>) {

@@ -98,3 +98,37 @@ pub proof fn replace_within(before: [Step], removed: [Step], added: [Step], afte
     follow_in_turn(before + removed, after, day.number)
   }
 }
+
+// Says which month a month offset or a boundary lands in.
+pub proof fn month_reached(step: Step, day: Int) {
+  spec month = exact_month_of(day)
+  spec reached = exact_month_of(exact_move(step, day))
+
+  claim if step is :months(count) { reached == month + count }
+  claim if step is :start_of(period) { reached == exact_first_month(period, month) }
+  claim if step is :end_of(period) {
+    reached == exact_first_month(period, month) + period.months - 1
+  }
+
+  spec expected = match step {
+    :months(count) => month + count
+    :start_of(period) => exact_first_month(period, month)
+    :end_of(period) => exact_first_month(period, month) + period.months - 1
+    else => month
+  }
+
+  calendar.day_is_in_its_month(day)
+  calendar.month_has_its_length(expected)
+  calendar.day_is_in_one_month(exact_move(step, day), expected)
+  calendar.day_is_in_one_month(exact_move(step, day), expected + 1)
+}
+
+// A month offset takes the 1st of a month to the 1st of another.
+pub proof fn first_stays_first(count: MonthOffset, month: Int) {
+  claim exact_move(:months(count), exact_month_start(month)) == exact_month_start(month + count)
+
+  calendar.month_has_its_length(month)
+  calendar.month_has_its_length(month + count)
+  calendar.day_is_in_one_month(exact_month_start(month), month)
+  calendar.day_is_in_one_month(exact_month_start(month), month + 1)
+}

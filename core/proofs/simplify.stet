@@ -1,0 +1,156 @@
+// Why each of the rewrites in `by_months` changes no date.
+
+part of simplify
+
+import ../calendar { exact_month_of }
+import ../step { exact_first_month, exact_move, first_stays_first, month_reached }
+
+proof fn zero_months_do_nothing() {
+  claim agree([], [:months(0)])
+
+  prove every day: AnyDay { exact_move(:months(0), day.number) == day.number } by {
+    calendar.day_is_in_its_month(day.number)
+  }
+}
+
+proof fn inner_boundary_is_forgotten(first: Step, count: MonthOffset, last: Step) {
+  require stays_within(first, count, last)
+
+  claim if count == 0 { agree([last], [first, last]) }
+  claim agree([:months(count), last], [first, :months(count), last])
+
+  prove every day: AnyDay {
+    inner = exact_move(first, day.number)
+    period_of(last) is some(long)
+      and exact_first_month(long, exact_month_of(exact_move(:months(count), inner)))
+        == exact_first_month(long, exact_month_of(exact_move(:months(count), day.number)))
+      and exact_first_month(long, exact_month_of(inner))
+        == exact_first_month(long, exact_month_of(day.number))
+  } by {
+    month_reached(first, day.number)
+    month_reached(:months(count), day.number)
+    month_reached(:months(count), exact_move(first, day.number))
+    if period_of(first) is some(short) and period_of(last) is some(long) {
+      periods_nest(
+        short,
+        long,
+        exact_month_of(day.number),
+        exact_month_of(exact_move(first, day.number)),
+        count,
+      )
+      periods_nest(
+        short,
+        long,
+        exact_month_of(day.number),
+        exact_month_of(exact_move(first, day.number)),
+        0,
+      )
+    }
+  }
+}
+
+// Two months of one short period are in one long period, even if both move by whole short periods.
+proof fn periods_nest(short: Period, long: Period, one: Int, other: Int, count: Int) {
+  require short.months <= long.months and count % short.months == 0
+  require 0 <= other - exact_first_month(short, one) < short.months
+
+  claim exact_first_month(long, one + count) == exact_first_month(long, other + count) by {
+    cases short
+    cases long
+  }
+}
+
+proof fn shorter_boundary_is_reached(long: Period, short: Period) {
+  require short.months <= long.months
+
+  claim agree([:start_of(long)], [:start_of(long), :start_of(short)])
+  claim agree([:end_of(long)], [:end_of(long), :end_of(short)])
+
+  prove every day: AnyDay {
+    exact_move(:start_of(short), exact_move(:start_of(long), day.number))
+      == exact_move(:start_of(long), day.number)
+  } by {
+    month_reached(:start_of(long), day.number)
+  }
+
+  prove every day: AnyDay {
+    exact_move(:end_of(short), exact_move(:end_of(long), day.number))
+      == exact_move(:end_of(long), day.number)
+  } by {
+    month_reached(:end_of(long), day.number)
+  }
+}
+
+proof fn shorter_start_is_kept(long: Period, count: MonthOffset, short: Period) {
+  require short.months <= long.months and count % short.months == 0
+
+  claim agree(
+    [:start_of(long), :months(count)],
+    [:start_of(long), :months(count), :start_of(short)],
+  )
+
+  prove every day: AnyDay {
+    end = exact_move(:months(count), exact_move(:start_of(long), day.number))
+    exact_move(:start_of(short), end) == end
+  } by {
+    month_reached(:start_of(long), day.number)
+    month_reached(:months(count), exact_move(:start_of(long), day.number))
+    first_stays_first(count, exact_first_month(long, exact_month_of(day.number)))
+  }
+}
+
+proof fn months_add_after_a_start(
+  period: Period,
+  first: MonthOffset,
+  second: MonthOffset,
+  total: MonthOffset,
+) {
+  require total == first + second
+
+  claim agree(
+    [:start_of(period), :months(total)],
+    [:start_of(period), :months(first), :months(second)],
+  )
+
+  prove every day: AnyDay {
+    start = exact_move(:start_of(period), day.number)
+    exact_move(:months(total), start)
+      == exact_move(:months(second), exact_move(:months(first), start))
+  } by {
+    month = exact_first_month(period, exact_month_of(day.number))
+    first_stays_first(total, month)
+    first_stays_first(first, month)
+    first_stays_first(second, month + first)
+  }
+}
+
+proof fn months_add_before_a_boundary(
+  first: MonthOffset,
+  second: MonthOffset,
+  total: MonthOffset,
+  last: Step,
+) {
+  require total == first + second and period_of(last) is not none
+
+  claim agree([:months(total), last], [:months(first), :months(second), last])
+
+  prove every day: AnyDay {
+    exact_month_of(exact_move(:months(total), day.number))
+      == exact_month_of(exact_move(:months(second), exact_move(:months(first), day.number)))
+  } by {
+    month_reached(:months(total), day.number)
+    month_reached(:months(first), day.number)
+    month_reached(:months(second), exact_move(:months(first), day.number))
+  }
+}
+
+proof fn end_is_before_next_start(period: Period) {
+  claim agree([:end_of(period)], [:start_of(period), :months(period.months), :days(-1)])
+
+  prove every day: AnyDay {
+    exact_move(:months(period.months), exact_move(:start_of(period), day.number)) - 1
+      == exact_move(:end_of(period), day.number)
+  } by {
+    first_stays_first(period.months, exact_first_month(period, exact_month_of(day.number)))
+  }
+}
