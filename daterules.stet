@@ -23,6 +23,13 @@ pub type Delays = cycle.Delays
 // and not the dates that they give. They use `is_same_as`.
 pub type Rule { steps: List<Step> }
 
+// A rule prints as "end of month, then 30 days later, then next Monday".
+Rule is Shown {
+  fn text(self) -> Text {
+    if @steps.is_empty() { "the same day" } else { @steps.map(step => "{step}").join(", then ") }
+  }
+}
+
 // With no steps, the rule leaves every date as it is.
 pub fn Rule.new(take steps: List<Step>) -> Rule {
   claim result.steps == old steps

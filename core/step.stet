@@ -8,7 +8,15 @@ import ./calendar { exact_month_of, exact_month_start, month_of, month_start }
 pub type DayOffset = Int where -3_652_424 <= it <= 3_652_424
 pub type MonthOffset = Int where -119_999 <= it <= 119_999
 
-pub type Weekday = monday | tuesday | wednesday | thursday | friday | saturday | sunday
+pub table Weekday | title: Str {
+  monday          | "Monday"
+  tuesday         | "Tuesday"
+  wednesday       | "Wednesday"
+  thursday        | "Thursday"
+  friday          | "Friday"
+  saturday        | "Saturday"
+  sunday          | "Sunday"
+}
 
 // Quarters begin in January, April, July and October.
 pub table Period | months: Int {
@@ -26,6 +34,25 @@ pub type Step =
   | on_or_after(Weekday)   // 0 to 6 days later.
   | previous(Weekday)      // 1 to 7 days earlier.
   | on_or_before(Weekday)  // 0 to 6 days earlier.
+
+Step is Shown {
+  fn text(self) -> Text {
+    match self {
+      :days(count) => offset_text(count, "day", "days")
+      :months(count) => offset_text(count, "month", "months")
+      :start_of(period) => "start of {period.name}"
+      :end_of(period) => "end of {period.name}"
+      :next(weekday) => "next {weekday.title}"
+      :on_or_after(weekday) => "{weekday.title} on or after"
+      :previous(weekday) => "previous {weekday.title}"
+      :on_or_before(weekday) => "{weekday.title} on or before"
+    }
+  }
+}
+
+fn offset_text(count: DayOffset, one: Str, many: Str) -> Text {
+  "{count.abs().with_noun(one, many)} {if count < 0 { "earlier" } else { "later" }}"
+}
 
 // January 5, 1970.
 const a_monday = 4

@@ -1,0 +1,13 @@
+import daterules { Rule, Step }
+
+fn shown(steps: List<Step>) -> Text { "{Rule(steps)}" }
+
+test shown {
+  []                                    => "the same day"
+  [:days(1), :days(-30)]                => "1 day later, then 30 days earlier"
+  [:months(-1), :months(6)]             => "1 month earlier, then 6 months later"
+  [:start_of(:quarter), :end_of(:year)] => "start of quarter, then end of year"
+  [:next(:friday), :previous(:sunday)]  => "next Friday, then previous Sunday"
+  [:on_or_after(:monday)]               => "Monday on or after"
+  [:on_or_before(:tuesday)]             => "Tuesday on or before"
+}
