@@ -1,0 +1,33 @@
+// Runs each call on a very long rule. A call that took quadratic time wouldn't finish.
+import daterules { Rule, Step }
+import time { Date }
+
+data Wrong { what: Text }
+
+fn verify(what: Str, holds: Bool) {
+  if not holds { fail Wrong { what } }
+}
+
+fn repeated(steps: [Step], times: Size) -> Rule {
+  var all = List<Step>()
+  for _ in 0..times { all.extend(steps) }
+  Rule(all)
+}
+
+fn main() {
+  start = Date { year: 2027, month: 1, day: 31 }
+
+  // The months add up to nothing, but none of them can go until the boundary is reached.
+  million = repeated([:months(119_999), :months(-119_999)], 500_000).then(Rule([:end_of(:month)]))
+  verify("apply", million.apply(start) == start)
+  verify("starts_for", million.starts_for(start) == start.with_day(1).through(start))
+  verify("simplified", million.simplified().steps() == [:end_of(:month)])
+
+  // These two take every step from each day of the cycle.
+  long = repeated([:next(:friday), :previous(:friday)], 100)
+  verify("is_same_as", long.is_same_as(Rule([:on_or_before(:friday)])))
+  verify(
+    "delays",
+    long.delays() is some(found) and found.shortest.days == -6 and found.longest.days == 0,
+  )
+}
