@@ -93,6 +93,25 @@ pub proof fn a_weekday_move_finds_its_weekday(weekday: Weekday, start: Date, day
   time.date_round_trip_from_day(time.epoch_day(start) + days)
 }
 
+// The law above leaves out a move that would leave the calendar. This one shows that it can't give
+// some other date instead.
+pub proof fn a_weekday_move_finds_nothing_else(weekday: Weekday, start: Date, end: Date) {
+  spec is_that_weekday = end.weekday() == Int(weekday) + 1
+  spec days = time.days_between(start, end)
+
+  claim if Rule([:next(weekday)]).apply(start) == end { is_that_weekday and 1 <= days <= 7 }
+  claim if Rule([:on_or_after(weekday)]).apply(start) == end { is_that_weekday and 0 <= days <= 6 }
+  claim if Rule([:previous(weekday)]).apply(start) == end { is_that_weekday and -7 <= days <= -1 }
+  claim if Rule([:on_or_before(weekday)]).apply(start) == end {
+    is_that_weekday and -6 <= days <= 0
+  }
+
+  time.date_round_trip_from_day(step.exact_move(:next(weekday), time.epoch_day(start)))
+  time.date_round_trip_from_day(step.exact_move(:on_or_after(weekday), time.epoch_day(start)))
+  time.date_round_trip_from_day(step.exact_move(:previous(weekday), time.epoch_day(start)))
+  time.date_round_trip_from_day(step.exact_move(:on_or_before(weekday), time.epoch_day(start)))
+}
+
 pub proof fn a_chain_is_its_parts_in_turn(first: Rule, second: Rule, start: Date) {
   claim if first.apply(start) is some(middle) {
     first.then(second).apply(start) == second.apply(middle)

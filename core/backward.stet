@@ -42,6 +42,7 @@ fn first_to_reach(steps: [Step], target: Int) -> Int {
     invariant first_day <= low <= high <= last_day + 1
     invariant low == first_day or exact_follow(steps, low - 1) < target
     invariant high == last_day + 1 or exact_follow(steps, high) >= target
+    decreases high - low
 
     middle = low + (high - low) / 2
     if follow(steps, middle) < target { low = middle + 1 } else { high = middle }
