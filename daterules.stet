@@ -70,8 +70,6 @@ pub fn Rule.starts_for(self, target: Date) -> List<Date> {
   claim every start: Date { result.has(start) == (@outcome(start) == target) }
   claim every i in 1..result.size { time.days_between(result[i - 1], result[i]) == 1 }
 
-  proof outcomes_are_exact(self)
-  proof time.epoch_day_round_trip(target)
   backward.starts_for(@steps, target.day_number())
 }
 
@@ -86,7 +84,6 @@ pub fn Rule.delays(self) -> Delays? {
     }
   }
 
-  proof outcomes_are_exact(self)
   cycle.delays(@steps)
 }
 
@@ -98,8 +95,6 @@ pub fn Rule.find_difference(self, other: Rule) -> Date? {
     every start: Date { @outcome(start) == other.outcome(start) }
   }
 
-  proof outcomes_are_exact(self)
-  proof outcomes_are_exact(other)
   cycle.find_difference(@steps, other.steps)
 }
 
@@ -118,14 +113,4 @@ pub spec fn Rule.outcome(self, start: Date) -> Date? {
 
 spec fn Rule.has_delay(self, delay: Delay) -> Bool {
   @outcome(delay.start) is some(end) and time.days_between(delay.start, end) == delay.days
-}
-
-proof fn outcomes_are_exact(rule: Rule) {
-  claim every start: Date {
-    if rule.outcome(start) is some(end) {
-      time.epoch_day(end) == exact_follow(rule.steps, time.epoch_day(start))
-    }
-  } by {
-    time.date_round_trip_from_day(exact_follow(rule.steps, time.epoch_day(start)))
-  }
 }

@@ -53,7 +53,6 @@ pub proof fn a_period_starts_on_its_first_day(period: Period, start: Date) {
   calendar.date_is_on_the_calendar(expected)
   prove step.exact_first_month(period, start.year * 12 + start.month - 1)
     == start.year * 12 + expected.month - 1
-  prove step.exact_move(:start_of(period), time.epoch_day(start)) == time.epoch_day(expected)
   one_step_gives(:start_of(period), start, expected)
 }
 
@@ -68,7 +67,6 @@ pub proof fn a_period_ends_on_its_last_day(period: Period, start: Date) {
   calendar.month_has_its_length(start.year * 12 + month - 1)
   prove step.exact_first_month(period, start.year * 12 + start.month - 1) + period.months
     == start.year * 12 + month
-  prove step.exact_move(:end_of(period), time.epoch_day(start)) == time.epoch_day(expected)
   one_step_gives(:end_of(period), start, expected)
 }
 
@@ -106,9 +104,6 @@ pub proof fn a_weekday_move_finds_nothing_else(weekday: Weekday, start: Date, en
     is_that_weekday and -6 <= days <= 0
   }
 
-  time.date_round_trip_from_day(step.exact_move(:next(weekday), time.epoch_day(start)))
-  time.date_round_trip_from_day(step.exact_move(:on_or_after(weekday), time.epoch_day(start)))
-  time.date_round_trip_from_day(step.exact_move(:previous(weekday), time.epoch_day(start)))
   time.date_round_trip_from_day(step.exact_move(:on_or_before(weekday), time.epoch_day(start)))
 }
 
@@ -118,5 +113,4 @@ pub proof fn a_chain_is_its_parts_in_turn(first: Rule, second: Rule, start: Date
   }
 
   step.follow_in_turn(first.steps(), second.steps(), time.epoch_day(start))
-  time.date_round_trip_from_day(step.exact_follow(first.steps(), time.epoch_day(start)))
 }

@@ -17,13 +17,9 @@ pub fn starts_for(steps: [Step], target: DayNumber) -> List<Date> {
 
   first = first_to_reach(steps, target)
   end = first_to_reach(steps, target + 1)
-  prove every start: Date { first_day <= time.epoch_day(start) <= last_day } by {
-    time.epoch_day_round_trip(start)
-  }
+  prove every start: Date { first_day <= time.epoch_day(start) <= last_day }
 
   if first >= end { return [] }
-  proof time.date_round_trip_from_day(first)
-  proof time.date_round_trip_from_day(end - 1)
   Date.from_day_number(first).through(Date.from_day_number(end - 1))
 }
 
@@ -39,7 +35,6 @@ fn first_to_reach(steps: [Step], target: Int) -> Int {
 
   var low = first_day, high = last_day + 1
   while low < high {
-    invariant first_day <= low <= high <= last_day + 1
     invariant low == first_day or exact_follow(steps, low - 1) < target
     invariant high == last_day + 1 or exact_follow(steps, high) >= target
     decreases high - low

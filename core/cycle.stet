@@ -27,6 +27,7 @@ pub fn delays(steps: [Step]) -> Delays? {
 
   var found: Delays? = none
   for day in cycle_start..cycle_end {
+    // Both delays are real ones, and they enclose the delay of every date that's been tried.
     invariant if found is some(ends) {
       occurs(steps, ends.shortest) and occurs(steps, ends.longest)
     }
@@ -116,8 +117,6 @@ fn date_with_room(day: CycleDay, days: Int) -> Date? {
   claim if result is some(start) { cycle_day(start) == day and has_room(start, days) }
   claim if result is none {
     every start: Date { not (cycle_day(start) == day and has_room(start, days)) }
-  } by {
-    time.epoch_day_round_trip(start)
   }
 
   end = day + days
@@ -130,7 +129,6 @@ fn date_with_room(day: CycleDay, days: Int) -> Date? {
   }
 
   start = try DayNumber.of(day + cycles * cycle_days)
-  proof time.date_round_trip_from_day(start)
   Date.from_day_number(start)
 }
 

@@ -16,21 +16,15 @@ pub fn simplified(steps: [Step]) -> List<Step> {
   var done = List<Step>(), waiting = steps.reversed()
   while not waiting.is_empty() {
     invariant agree(done + waiting.reversed(), steps)
-    invariant done.size + waiting.size <= steps.size
     decreases (done.size + waiting.size, waiting.size)
 
-    spec all = done + waiting.reversed()
     done.push(waiting.remove(waiting.size - 1))
-    prove done + waiting.reversed() == all
     (from, shorter) = shorter_ending(done) else continue
 
     // The new steps wait their turn again, since they may combine with the ones before them.
     proof step.replace_within(done[..from], done[from..], shorter, waiting.reversed())
-    prove done[..from] + done[from..] + waiting.reversed() == all
-    spec replaced = done[..from] + shorter + waiting.reversed()
     done.truncate(from)
     waiting.append(shorter.reversed())
-    prove done + waiting.reversed() == replaced
   }
 
   done
@@ -74,10 +68,7 @@ fn by_months(run: [Step]) -> List<Step>? {
   claim if result is some(steps) { agree(steps, run) }
 
   match run {
-    [:months(0)] => {
-      proof zero_months_do_nothing()
-      []
-    }
+    [:months(0)] => []
 
     // A boundary doesn't leave its period, so it makes no difference to a period that's as long.
     [first, last] if stays_within(first, 0, last) => {

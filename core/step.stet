@@ -62,11 +62,7 @@ pub fn follow(steps: [Step], start: Int) -> Int {
   claim result == exact_follow(steps, start)
 
   var day = start
-  for at, step in steps {
-    invariant day == exact_follow(steps[..at], start)
-
-    day = move(step, day)
-  }
+  for step in steps { day = move(step, day) }
 
   day
 }

@@ -21,16 +21,12 @@ pub proof fn months_are_in_order(earlier: Int, later: Int) {
 
 pub proof fn day_is_in_its_month(day: Int) {
   claim exact_month_start(exact_month_of(day)) <= day < exact_month_start(exact_month_of(day) + 1)
-
-  time.date_round_trip_from_day(first_day + (day - first_day).floor_mod(cycle_days))
-  month_has_its_length(exact_month_of(day))
 }
 
 // A day is in no other month than its own.
 pub proof fn day_is_in_one_month(day: Int, month: Int) {
   claim (exact_month_start(month) <= day) == (month <= exact_month_of(day))
 
-  day_is_in_its_month(day)
   months_are_in_order(month, exact_month_of(day))
   months_are_in_order(exact_month_of(day) + 1, month)
 }

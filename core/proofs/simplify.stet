@@ -5,14 +5,6 @@ part of simplify
 import ../calendar { exact_month_of }
 import ../step { exact_first_month, exact_move, first_stays_first, month_reached }
 
-proof fn zero_months_do_nothing() {
-  claim agree([], [:months(0)])
-
-  prove every day: AnyDay { exact_move(:months(0), day.number) == day.number } by {
-    calendar.day_is_in_its_month(day.number)
-  }
-}
-
 proof fn inner_boundary_is_forgotten(first: Step, count: MonthOffset, last: Step) {
   require stays_within(first, count, last)
 
@@ -38,13 +30,6 @@ proof fn inner_boundary_is_forgotten(first: Step, count: MonthOffset, last: Step
         exact_month_of(exact_move(first, day.number)),
         count,
       )
-      periods_nest(
-        short,
-        long,
-        exact_month_of(day.number),
-        exact_month_of(exact_move(first, day.number)),
-        0,
-      )
     }
   }
 }
@@ -54,10 +39,7 @@ proof fn periods_nest(short: Period, long: Period, one: Int, other: Int, count: 
   require short.months <= long.months and count % short.months == 0
   require 0 <= other - exact_first_month(short, one) < short.months
 
-  claim exact_first_month(long, one + count) == exact_first_month(long, other + count) by {
-    cases short
-    cases long
-  }
+  claim exact_first_month(long, one + count) == exact_first_month(long, other + count)
 }
 
 proof fn shorter_boundary_is_reached(long: Period, short: Period) {

@@ -70,7 +70,6 @@ proof fn move_repeats(step: Step, day: Int, cycles: Int) {
     :months(count) => {
       calendar.month_start_repeats(month, cycles)
       calendar.month_start_repeats(month + count, cycles)
-      calendar.month_start_repeats(month + count + 1, cycles)
     }
     :start_of(period) => calendar.month_start_repeats(exact_first_month(period, month), cycles)
     :end_of(period) => {
@@ -90,8 +89,7 @@ pub proof fn replace_within(before: [Step], removed: [Step], added: [Step], afte
     exact_follow(before + added + after, day.number)
       == exact_follow(before + removed + after, day.number)
   } by {
-    middle = AnyDay { number: exact_follow(before, day.number) }
-    prove exact_follow(added, middle.number) == exact_follow(removed, middle.number)
+    // Each side is its three parts in turn, and the middle parts agree.
     follow_in_turn(before, added, day.number)
     follow_in_turn(before, removed, day.number)
     follow_in_turn(before + added, after, day.number)
