@@ -60,6 +60,7 @@ pub fn Rule.then(self, later: Rule) -> Rule {
 pub fn Rule.simplified(self) -> Rule {
   claim every start: Date { result.outcome(start) == @outcome(start) }
   claim result.steps.size <= @steps.size
+  claim terminates
 
   Rule { steps: simplify.simplified(@steps) }
 }
