@@ -53,13 +53,13 @@ Dates are `time.Date`s, of the years 0 to 9999, and one offset can span that who
 | `rule.is_same_as(other)` | Whether they agree on every date. Rules have no `==`, so that nobody compares their spelling by mistake |
 | `rule.find_difference(other)` | A date on which they differ, or none if they're the same |
 
-The last three try the 146,097 days of the calendar's 400-year cycle, which takes about 5 ms for each step. The others handle a million steps in a second or so.
+The last three try the 146,097 days of the calendar's 400-year cycle, which takes about 5 ms for each step. The others take at most a few seconds for a million steps.
 
 ## What's proved
 These hold for every rule and every date.
 - Each step gives the date that the table says, by the `time` package's calendar (proved.stet).
 - If one rule gives a date, chaining another onto it gives what that other rule gives from there. A chain may also give a date where its first part gives none, since only the final result has to be in the years 0 to 9999.
-- A simplified rule gives the same result as the original, and has no more steps.
+- A simplified rule gives the same result as the original, and has no more steps. Simplifying always ends.
 - Running backward lists exactly the dates that lead to the target, each once and in order.
 - Rules called different come with a date on which they differ. Rules called the same agree on every date, and not just on one cycle.
 - The shortest and the longest delay each come with a date that has it, and no date has a delay outside them.
