@@ -78,9 +78,23 @@ proof fn one_step_gives(only: step.Step, start: Date, end: Date) {
   time.epoch_day_round_trip(end)
 }
 
+// What `Date.weekday` returns on each weekday. This goes by name, since the code goes by the order
+// of the Weekday table, and a law that did too would hold in any order.
+spec fn number_of(weekday: Weekday) -> Int {
+  match weekday {
+    :monday => 1
+    :tuesday => 2
+    :wednesday => 3
+    :thursday => 4
+    :friday => 5
+    :saturday => 6
+    :sunday => 7
+  }
+}
+
 // Any seven days in a row have each weekday once, so this settles which date a move gives.
 pub proof fn a_weekday_move_finds_its_weekday(weekday: Weekday, start: Date, days: Int) {
-  require start.plus_days(days) is some(end) and end.weekday() == Int(weekday) + 1
+  require start.plus_days(days) is some(end) and end.weekday() == number_of(weekday)
 
   spec end = start.plus_days(days)
   claim if 1 <= days <= 7 { Rule([:next(weekday)]).apply(start) == end }
@@ -88,13 +102,25 @@ pub proof fn a_weekday_move_finds_its_weekday(weekday: Weekday, start: Date, day
   claim if -7 <= days <= -1 { Rule([:previous(weekday)]).apply(start) == end }
   claim if -6 <= days <= 0 { Rule([:on_or_before(weekday)]).apply(start) == end }
 
-  time.date_round_trip_from_day(time.epoch_day(start) + days)
+  if end is some(date) {
+    prove time.epoch_day(date) == time.epoch_day(start) + days
+    weekday_matches(weekday, date)
+    if 1 <= days <= 7 { one_step_gives(:next(weekday), start, date) }
+    if 0 <= days <= 6 { one_step_gives(:on_or_after(weekday), start, date) }
+    if -7 <= days <= -1 { one_step_gives(:previous(weekday), start, date) }
+    if -6 <= days <= 0 { one_step_gives(:on_or_before(weekday), start, date) }
+  }
+}
+
+proof fn weekday_matches(weekday: Weekday, date: Date) {
+  claim (date.weekday() == number_of(weekday))
+    == (step.days_since(weekday, time.epoch_day(date)) == 0)
 }
 
 // The law above leaves out a move that would leave the calendar. This one shows that it can't give
 // some other date instead.
 pub proof fn a_weekday_move_finds_nothing_else(weekday: Weekday, start: Date, end: Date) {
-  spec is_that_weekday = end.weekday() == Int(weekday) + 1
+  spec is_that_weekday = end.weekday() == number_of(weekday)
   spec days = time.days_between(start, end)
 
   claim if Rule([:next(weekday)]).apply(start) == end { is_that_weekday and 1 <= days <= 7 }

@@ -8,6 +8,7 @@ import ./calendar { exact_month_of, exact_month_start, month_of, month_start }
 pub type DayOffset = Int where -3_652_424 <= it <= 3_652_424
 pub type MonthOffset = Int where -119_999 <= it <= 119_999
 
+// The code counts days from Monday by the order of these rows.
 pub table Weekday | title: Str {
   monday          | "Monday"
   tuesday         | "Tuesday"

@@ -36,6 +36,17 @@ test moved {
   "0000-01-31", :months(-1)              => "none"
 }
 
+// Each weekday, as a printed calendar has it.
+test moved {
+  "2027-01-08", :next(:monday)    => "2027-01-11"
+  "2027-01-08", :next(:tuesday)   => "2027-01-12"
+  "2027-01-08", :next(:wednesday) => "2027-01-13"
+  "2027-01-08", :next(:thursday)  => "2027-01-14"
+  "2027-01-10", :next(:friday)    => "2027-01-15"
+  "2027-01-10", :next(:saturday)  => "2027-01-16"
+  "2027-01-10", :next(:sunday)    => "2027-01-17"
+}
+
 test "thirty days after month end, moved to the next Monday" {
   due = Rule([:end_of(:month), :days(30), :on_or_after(:monday)])
   expect due.apply(date("2027-01-08")) == date("2027-03-08")

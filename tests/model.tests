@@ -66,10 +66,12 @@ fn Page.starts(self, period: Period) -> Bool {
   }
 }
 
-// Zeller's congruence, which counts from Saturday.
+// Zeller's congruence, which counts from Saturday. The days are named here, so that the model owes
+// nothing to the order of the Weekday table.
 fn Page.weekday(self) -> Weekday {
   (year, month) = if @month < 3 { (@year - 1, @month + 12) } else { (@year, @month) }
   leap_days = year.floor_div(4) - year.floor_div(100) + year.floor_div(400)
   from_saturday = @day + 13 * (month + 1) / 5 + year + leap_days
-  Weekday.all[(from_saturday + 5).floor_mod(7)]
+  week: [Weekday; 7] = [:saturday, :sunday, :monday, :tuesday, :wednesday, :thursday, :friday]
+  week[from_saturday.floor_mod(7)]
 }

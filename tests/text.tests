@@ -1,4 +1,4 @@
-import daterules { Rule, Step }
+import daterules { Rule, Step, Weekday }
 
 fn shown(steps: List<Step>) -> Text { "{Rule(steps)}" }
 
@@ -10,4 +10,9 @@ test shown {
   [:next(:friday), :previous(:sunday)]  => "next Friday, then previous Sunday"
   [:on_or_after(:monday)]               => "Monday on or after"
   [:on_or_before(:tuesday)]             => "Tuesday on or before"
+}
+
+test "each weekday prints under its own name" {
+  weekday = each(Weekday.all)
+  expect shown([:next(weekday)]).lower_ascii() == "next {weekday.name}"
 }
