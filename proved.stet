@@ -130,7 +130,19 @@ pub proof fn a_weekday_move_finds_nothing_else(weekday: Weekday, start: Date, en
     is_that_weekday and -6 <= days <= 0
   }
 
-  time.date_round_trip_from_day(step.exact_move(:on_or_before(weekday), time.epoch_day(start)))
+  weekday_matches(weekday, end)
+  one_step_gave(:next(weekday), start, end)
+  one_step_gave(:on_or_after(weekday), start, end)
+  one_step_gave(:previous(weekday), start, end)
+  one_step_gave(:on_or_before(weekday), start, end)
+}
+
+proof fn one_step_gave(only: step.Step, start: Date, end: Date) {
+  spec reached = step.exact_move(only, time.epoch_day(start))
+
+  claim if Rule([only]).apply(start) == end { reached == time.epoch_day(end) }
+
+  time.date_round_trip_from_day(reached)
 }
 
 pub proof fn a_chain_is_its_parts_in_turn(first: Rule, second: Rule, start: Date) {

@@ -6,7 +6,7 @@
 
 part proofs/calendar
 
-import time { Date }
+import time { Date, DayNumber }
 
 // Dates and weekdays both repeat after 400 years, since that's a whole number of weeks.
 pub const cycle_days = 146_097
@@ -16,17 +16,21 @@ pub const cycle_months = 4800
 pub const first_day = -719_528
 pub const last_day = 2_932_896
 
-// Returns the month that a day is in.
-pub fn month_of(day: Int) -> Int {
-  claim result == exact_month_of(day)
+// The days and months that one step can reach from a Date. They're the 10,000 years of a Date, as
+// many again on each side, and a cycle to spare.
+pub type NearDay = Int where first_day - 26 * cycle_days <= it <= last_day + 26 * cycle_days
+pub type NearMonth = Int where -26 * cycle_months <= it < 51 * cycle_months
 
-  elapsed = day - first_day
-  date = Date.from_day_number(first_day + elapsed.floor_mod(cycle_days))
-  elapsed.floor_div(cycle_days) * cycle_months + date.year * 12 + date.month - 1
+// Returns the month that a day is in.
+pub fn month_of(day: DayNumber) -> NearMonth {
+  claim result == exact_month_of(day) by { date_is_on_the_calendar(Date.from_day_number(day)) }
+
+  date = Date.from_day_number(day)
+  date.year * 12 + date.month - 1
 }
 
 // Returns the first day of a month.
-pub fn month_start(month: Int) -> Int {
+pub fn month_start(month: NearMonth) -> NearDay {
   claim result == exact_month_start(month)
 
   in_cycle = month.floor_mod(cycle_months)

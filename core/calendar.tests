@@ -11,9 +11,7 @@ test "a month starts and ends where the time package says" (date: Date) {
 }
 
 test "the calendar goes on past both ends of a Date's range" {
-  expect month_of(first_day - 1) == -1
   expect month_start(-1) == first_day - 31
   expect month_start(-12) == first_day - 365
-  expect month_of(last_day + 1) == 120_000
   expect month_start(120_002) == last_day + 1 + 31 + 29  // The year 10000 is a leap year.
 }

@@ -3,7 +3,7 @@
 
 import time { Date, DayNumber }
 import ./calendar { cycle_days, first_day, last_day }
-import ./step { Step, exact_follow, follow }
+import ./step { DayOffset, Step, exact_follow, follow }
 
 // January 1, 2000. Any cycle would do, and this one gives examples that look familiar.
 const cycle_start = 10_957
@@ -63,7 +63,8 @@ fn delay_on(steps: [Step], day: CycleDay) -> Delay? {
   }
 
   days = days_moved(steps, day)
-  Delay { days, start: try date_with_room(day, days) }
+  start = try date_with_room(day, days)
+  Delay { days: Int(days), start }
 }
 
 // Returns a date for which two lists of steps give different results, if there is one.
@@ -101,7 +102,7 @@ fn difference_on(left: [Step], right: [Step], day: CycleDay) -> Date? {
   date_with_room(day, left_days) else date_with_room(day, right_days)
 }
 
-fn days_moved(steps: [Step], day: CycleDay) -> Int {
+fn days_moved(steps: [Step], day: CycleDay) -> i128 {
   claim every start: Date {
     if cycle_day(start) == day { exact_delay(steps, start) == result }
   } by {
@@ -113,13 +114,14 @@ fn days_moved(steps: [Step], day: CycleDay) -> Int {
 
 // Of the dates that a day stands for, returns the nearest that can move by `days` and still be a
 // Date. That's the day itself, unless it has to move by thousands of years.
-fn date_with_room(day: CycleDay, days: Int) -> Date? {
+fn date_with_room(day: CycleDay, days: i128) -> Date? {
   claim if result is some(start) { cycle_day(start) == day and has_room(start, days) }
   claim if result is none {
     every start: Date { not (cycle_day(start) == day and has_room(start, days)) }
   }
 
-  end = day + days
+  // No two Dates are further apart than a day offset.
+  end = day + try DayOffset.of(days)
   cycles = if end < first_day {
     (first_day - end).ceil_div(cycle_days)
   } else if end > last_day {

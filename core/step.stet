@@ -2,7 +2,8 @@
 
 part proofs/step
 
-import ./calendar { exact_month_of, exact_month_start, month_of, month_start }
+import time { DayNumber }
+import ./calendar { NearDay, cycle_days, exact_month_of, exact_month_start, month_of, month_start }
 
 // An offset can reach from any Date to any other.
 pub type DayOffset = Int where -3_652_424 <= it <= 3_652_424
@@ -59,16 +60,34 @@ fn offset_text(count: DayOffset, one: Str, many: Str) -> Text {
 const a_monday = 4
 
 // Returns the day that the steps lead to, when each starts from the result of the one before.
-pub fn follow(steps: [Step], start: Int) -> Int {
+//
+// Enough steps could go further than an Int can count. So a day that leaves a Date's range is
+// brought back by whole cycles, which make no difference to a step, and those are added again at
+// the end.
+pub fn follow(steps: [Step], start: DayNumber) -> i128 {
   claim result == exact_follow(steps, start)
+  claim -(1 << 80) <= result <= 1 << 80  // This leaves callers room for their own sums.
 
-  var day = start
-  for step in steps { day = move(step, day) }
+  var day: DayNumber = start, cycles = 0
+  for at, step in steps {
+    invariant day + cycles * cycle_days == exact_follow(steps[..at], start)
+    invariant -51 * at <= cycles <= 51 * at
 
-  day
+    proof move_repeats(step, day, cycles)
+    reached = move(step, day)
+    if DayNumber.of(reached) is some(in_range) {
+      day = in_range
+    } else {
+      elapsed = reached - calendar.first_day
+      cycles += elapsed.floor_div(cycle_days)
+      day = calendar.first_day + elapsed.floor_mod(cycle_days)
+    }
+  }
+
+  i128(cycles) * cycle_days + day
 }
 
-fn move(step: Step, day: Int) -> Int {
+fn move(step: Step, day: DayNumber) -> NearDay {
   claim result == exact_move(step, day)
 
   match step {
@@ -88,13 +107,13 @@ fn move(step: Step, day: Int) -> Int {
 }
 
 // Returns the first month of the period that a day is in.
-fn first_month(period: Period, day: Int) -> Int {
+fn first_month(period: Period, day: DayNumber) -> Int {
   month = month_of(day)
   month - month.floor_mod(period.months)
 }
 
 // Returns the first day that falls on this weekday, and isn't before `earliest`.
-fn first_from(earliest: Int, weekday: Weekday) -> Int {
+fn first_from(earliest: NearDay, weekday: Weekday) -> Int {
   earliest + (a_monday + Int(weekday) - earliest).floor_mod(7)
 }
 

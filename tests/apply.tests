@@ -56,9 +56,42 @@ test "a rule may pass outside the calendar on its way" {
   expect Rule([:days(1), :previous(:friday)]).apply(date("9999-12-31")) == date("9999-12-31")
   expect Rule([:months(-1), :end_of(:year), :days(1)]).apply(date("0000-01-15"))
     == date("0000-01-01")
+
+  // The days just outside are in a December and a January.
+  expect Rule([:days(-1), :start_of(:month), :days(31)]).apply(date("0000-01-01"))
+    == date("0000-01-01")
+  expect Rule([:days(1), :end_of(:month), :days(-31)]).apply(date("9999-12-31"))
+    == date("9999-12-31")
 }
 
 test "a rule gives the date that turning a calendar's pages does" (steps: SmallSteps, start: Date) {
   rule = rule_of(steps)
+  expect rule.apply(start) == model.apply(rule, start)
+}
+
+test "steps do the same at any distance from the calendar" (steps: SmallSteps, start: Date) {
+  // Each of these is 24 cycles of 400 years.
+  (away, back) = each(
+    (Step.months(115_200), Step.days(-3_506_328)),
+    (Step.days(-3_506_328), Step.months(115_200)),
+  )
+
+  trips = each(1, 1000)
+  rule = rule_of(steps)
+  detour = Rule(List.filled(trips, away)).then(rule).then(Rule(List.filled(trips, back)))
+  expect detour.apply(start) == model.apply(rule, start)
+}
+
+test "the longest offsets are right from either end of the calendar" {
+  start = date(each("0000-01-01", "9999-12-31"))
+  rule = Rule(
+    each(
+      [:days(3_652_424), :start_of(:quarter), :months(-119_999)],
+      [:days(-3_652_424), :end_of(:quarter), :months(119_999)],
+      [:months(119_999), :next(:monday), :days(-3_652_424)],
+      [:months(-119_999), :previous(:monday), :days(3_652_424)],
+    )
+  )
+
   expect rule.apply(start) == model.apply(rule, start)
 }
