@@ -2,6 +2,13 @@
 
 pub module
 
+// A claim is only about the calls that return. These have it proved that every call does.
+must not panic
+must terminate
+
+// No claim may be left to tests, or miss a case.
+must be proved
+
 import time { Date }
 import ./core/backward
 import ./core/calendar { first_day, last_day }

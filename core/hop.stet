@@ -8,6 +8,7 @@ pub data Hop { days: Int, weekday: Weekday? }
 
 // Returns none for a step that depends on the month.
 pub fn Hop.of(step: Step) -> Hop? {
+  claim if result is some(hop) { DayOffset.of(hop.days) is not none }
   claim if result is some(hop) {
     every day: AnyDay { hop.exact_move(day.number) == exact_move(step, day.number) }
   }
@@ -23,6 +24,9 @@ pub fn Hop.of(step: Step) -> Hop? {
 }
 
 pub fn Hop.then(self, later: Hop) -> Hop {
+  require is_near(@days) and is_near(later.days)
+
+  claim 0 <= result.days - (@days + later.days) <= 6
   claim every day: AnyDay {
     result.exact_move(day.number) == later.exact_move(@exact_move(day.number))
   }
@@ -34,6 +38,9 @@ pub fn Hop.then(self, later: Hop) -> Hop {
   weekday = later.weekday else reached
   Hop { days: @days + later.days + (Int(weekday) - Int(reached)).floor_mod(7), weekday }
 }
+
+// Two such numbers can be added without overflow.
+fn is_near(days: Int) -> Bool { -(1 << 60) <= days <= 1 << 60 }
 
 // Writes the hop in as few steps as it can. Returns none if it's too far for one day offset.
 pub fn Hop.steps(self) -> List<Step>? {

@@ -32,9 +32,8 @@ pub fn simplified(steps: [Step]) -> List<Step> {
 
 // Finds a run at the end that can be shortened, and returns where it starts and what replaces it.
 fn shorter_ending(steps: [Step]) -> (Int, List<Step>)? {
-  claim if result is some((from, shorter)) {
-    0 <= from and from + shorter.size < steps.size and agree(shorter, steps[from..])
-  }
+  claim if result is some((from, shorter)) { 0 <= from and from + shorter.size < steps.size }
+  claim if result is some((from, shorter)) { agree(shorter, steps[from..]) }
 
   for size in 1..=min(longest_run, steps.size) {
     from = steps.size - size
@@ -48,10 +47,13 @@ fn shorter_ending(steps: [Step]) -> (Int, List<Step>)? {
 
 // Returns none unless the run has only day offsets and weekday moves.
 fn as_one_hop(run: [Step]) -> List<Step>? {
+  require run.size <= longest_run
+
   claim if result is some(steps) { agree(steps, run) }
 
   var total = Hop { days: 0, weekday: none }
   for at, step in run {
+    invariant -(at << 22) <= total.days <= at << 22  // A step adds fewer than 2^22 days.
     invariant every day: AnyDay {
       total.exact_move(day.number) == exact_follow(run[..at], day.number)
     }
