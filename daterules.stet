@@ -2,7 +2,8 @@
 
 pub module
 
-// A claim is only about the calls that return. These have it proved that every call does.
+// A claim is only about the calls that return. These have it proved that every call does, anywhere
+// in the package. A function with claims says so too, which is what `stet prove`'s summary goes by.
 must not panic
 must terminate
 
@@ -39,6 +40,8 @@ Rule is Shown {
 
 // With no steps, the rule leaves every date as it is.
 pub fn Rule.new(take steps: List<Step>) -> Rule {
+  claim never panics
+  claim terminates
   claim result.steps == old steps
 
   Rule { steps }
@@ -49,6 +52,8 @@ pub fn Rule.steps(self) -> [Step] { @steps }
 // Returns the date that the rule leads to, or none if that's outside the years 0 to 9999. Only the
 // result has to be in those years, and not the dates on the way to it.
 pub fn Rule.apply(self, start: Date) -> Date? {
+  claim never panics
+  claim terminates
   claim result == @outcome(start)
 
   day = follow(@steps, start.day_number())
@@ -57,6 +62,8 @@ pub fn Rule.apply(self, start: Date) -> Date? {
 
 // Returns the rule that applies this one, and then `later` to its result.
 pub fn Rule.then(self, later: Rule) -> Rule {
+  claim never panics
+  claim terminates
   claim result.steps == @steps + later.steps
 
   Rule { steps: @steps + later.steps }
@@ -65,9 +72,10 @@ pub fn Rule.then(self, later: Rule) -> Rule {
 // Returns a rule that gives the same dates, with steps merged or dropped where that makes it
 // shorter. Two rules that are the same may still be written differently afterward.
 pub fn Rule.simplified(self) -> Rule {
+  claim never panics
+  claim terminates
   claim every start: Date { result.outcome(start) == @outcome(start) }
   claim result.steps.size <= @steps.size
-  claim terminates
 
   Rule { steps: simplify.simplified(@steps) }
 }
@@ -75,6 +83,8 @@ pub fn Rule.simplified(self) -> Rule {
 // Runs the rule backward, and lists every date that leads to the target, which may be none. The
 // dates are consecutive, and the earliest is first.
 pub fn Rule.starts_for(self, target: Date) -> List<Date> {
+  claim never panics
+  claim terminates
   claim every start: Date { result.has(start) == (@outcome(start) == target) }
   claim every i in 1..result.size { time.days_between(result[i - 1], result[i]) == 1 }
 
@@ -84,6 +94,8 @@ pub fn Rule.starts_for(self, target: Date) -> List<Date> {
 // Returns the fewest and the most days from any start to its result, each with a start that has
 // that delay. It returns none only if the rule takes every date outside the years 0 to 9999.
 pub fn Rule.delays(self) -> Delays? {
+  claim never panics
+  claim terminates
   claim if result is some(found) { @has_delay(found.shortest) and @has_delay(found.longest) }
   claim every start: Date {
     if @outcome(start) is some(end) {
@@ -98,6 +110,8 @@ pub fn Rule.delays(self) -> Delays? {
 // Returns a date for which the two rules give different results, or none if they agree on every
 // date.
 pub fn Rule.find_difference(self, other: Rule) -> Date? {
+  claim never panics
+  claim terminates
   claim if result is some(start) { @outcome(start) != other.outcome(start) }
   claim if result is none {
     every start: Date { @outcome(start) == other.outcome(start) }
@@ -108,6 +122,8 @@ pub fn Rule.find_difference(self, other: Rule) -> Date? {
 
 // Whether the two rules agree on every date, however they're written.
 pub fn Rule.is_same_as(self, other: Rule) -> Bool {
+  claim never panics
+  claim terminates
   claim result == every start: Date { @outcome(start) == other.outcome(start) }
 
   @find_difference(other) is none

@@ -7,6 +7,8 @@ import ./step { Step, exact_follow, follow }
 
 // Lists the dates from which the steps lead to the target, earliest first.
 pub fn starts_for(steps: [Step], target: DayNumber) -> List<Date> {
+  claim never panics
+  claim terminates
   claim every start: Date {
     result.has(start) == (exact_follow(steps, time.epoch_day(start)) == target)
   }
@@ -25,6 +27,8 @@ pub fn starts_for(steps: [Step], target: DayNumber) -> List<Date> {
 
 // Returns the first day of a Date that leads to the target or beyond, or else last_day + 1.
 fn first_to_reach(steps: [Step], target: Int) -> Int {
+  claim never panics
+  claim terminates
   claim first_day <= result <= last_day + 1
   claim every day in first_day..=last_day {
     (exact_follow(steps, day) >= target) == (day >= result)

@@ -23,6 +23,8 @@ pub type NearMonth = Int where -26 * cycle_months <= it < 51 * cycle_months
 
 // Returns the month that a day is in.
 pub fn month_of(day: DayNumber) -> NearMonth {
+  claim never panics
+  claim terminates
   claim result == exact_month_of(day) by { date_is_on_the_calendar(Date.from_day_number(day)) }
 
   date = Date.from_day_number(day)
@@ -31,6 +33,8 @@ pub fn month_of(day: DayNumber) -> NearMonth {
 
 // Returns the first day of a month.
 pub fn month_start(month: NearMonth) -> NearDay {
+  claim never panics
+  claim terminates
   claim result == exact_month_start(month)
 
   in_cycle = month.floor_mod(cycle_months)

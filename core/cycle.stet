@@ -17,6 +17,8 @@ pub data Delays { shortest: Delay, longest: Delay }
 
 // Returns none if the steps take every date off the calendar.
 pub fn delays(steps: [Step]) -> Delays? {
+  claim never panics
+  claim terminates
   claim if result is some(found) {
     occurs(steps, found.shortest) and occurs(steps, found.longest)
   }
@@ -55,6 +57,8 @@ fn widened(found: Delays?, delay: Delay) -> Delays {
 
 // Returns the delay of the dates that a day stands for, or none if none of them has a result.
 fn delay_on(steps: [Step], day: CycleDay) -> Delay? {
+  claim never panics
+  claim terminates
   claim if result is some(delay) { occurs(steps, delay) }
   claim every start: Date {
     if cycle_day(start) == day and has_result(steps, start) {
@@ -69,6 +73,8 @@ fn delay_on(steps: [Step], day: CycleDay) -> Delay? {
 
 // Returns a date for which two lists of steps give different results, if there is one.
 pub fn find_difference(left: [Step], right: [Step]) -> Date? {
+  claim never panics
+  claim terminates
   claim if result is some(start) { differ(left, right, start) }
   claim if result is none {
     every start: Date { not differ(left, right, start) }
@@ -87,6 +93,8 @@ pub fn find_difference(left: [Step], right: [Step]) -> Date? {
 }
 
 fn difference_on(left: [Step], right: [Step], day: CycleDay) -> Date? {
+  claim never panics
+  claim terminates
   claim if result is some(start) { differ(left, right, start) }
   claim if result is none {
     every start: Date {
@@ -103,6 +111,8 @@ fn difference_on(left: [Step], right: [Step], day: CycleDay) -> Date? {
 }
 
 fn days_moved(steps: [Step], day: CycleDay) -> i128 {
+  claim never panics
+  claim terminates
   claim every start: Date {
     if cycle_day(start) == day { exact_delay(steps, start) == result }
   } by {
@@ -115,6 +125,8 @@ fn days_moved(steps: [Step], day: CycleDay) -> i128 {
 // Of the dates that a day stands for, returns the nearest that can move by `days` and still be a
 // Date. That's the day itself, unless it has to move by thousands of years.
 fn date_with_room(day: CycleDay, days: i128) -> Date? {
+  claim never panics
+  claim terminates
   claim if result is some(start) { cycle_day(start) == day and has_room(start, days) }
   claim if result is none {
     every start: Date { not (cycle_day(start) == day and has_room(start, days)) }

@@ -8,6 +8,8 @@ pub data Hop { days: Int, weekday: Weekday? }
 
 // Returns none for a step that depends on the month.
 pub fn Hop.of(step: Step) -> Hop? {
+  claim never panics
+  claim terminates
   claim if result is some(hop) { DayOffset.of(hop.days) is not none }
   claim if result is some(hop) {
     every day: AnyDay { hop.exact_move(day.number) == exact_move(step, day.number) }
@@ -26,6 +28,8 @@ pub fn Hop.of(step: Step) -> Hop? {
 pub fn Hop.then(self, later: Hop) -> Hop {
   require is_near(@days) and is_near(later.days)
 
+  claim never panics
+  claim terminates
   claim 0 <= result.days - (@days + later.days) <= 6
   claim every day: AnyDay {
     result.exact_move(day.number) == later.exact_move(@exact_move(day.number))
@@ -44,6 +48,8 @@ fn is_near(days: Int) -> Bool { -(1 << 60) <= days <= 1 << 60 }
 
 // Writes the hop in as few steps as it can. Returns none if it's too far for one day offset.
 pub fn Hop.steps(self) -> List<Step>? {
+  claim never panics
+  claim terminates
   claim if result is some(steps) {
     every day: AnyDay { exact_follow(steps, day.number) == @exact_move(day.number) }
   }

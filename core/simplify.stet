@@ -10,6 +10,8 @@ const longest_run = 3
 // Each step is moved once from `waiting` to `done`, unless it's part of a run that gets shorter. So
 // the time grows in line with the number of steps.
 pub fn simplified(steps: [Step]) -> List<Step> {
+  claim never panics
+  claim terminates
   claim agree(result, steps)
   claim result.size <= steps.size
 
@@ -32,6 +34,8 @@ pub fn simplified(steps: [Step]) -> List<Step> {
 
 // Finds a run at the end that can be shortened, and returns where it starts and what replaces it.
 fn shorter_ending(steps: [Step]) -> (Int, List<Step>)? {
+  claim never panics
+  claim terminates
   claim if result is some((from, shorter)) { 0 <= from and from + shorter.size < steps.size }
   claim if result is some((from, shorter)) { agree(shorter, steps[from..]) }
 
@@ -49,6 +53,8 @@ fn shorter_ending(steps: [Step]) -> (Int, List<Step>)? {
 fn as_one_hop(run: [Step]) -> List<Step>? {
   require run.size <= longest_run
 
+  claim never panics
+  claim terminates
   claim if result is some(steps) { agree(steps, run) }
 
   var total = Hop { days: 0, weekday: none }
@@ -67,6 +73,8 @@ fn as_one_hop(run: [Step]) -> List<Step>? {
 // Shortens a run of month offsets and boundaries. Two month offsets can't simply be added, since
 // the first may cut the day short: January 31 goes to February 28, and from there to March 28.
 fn by_months(run: [Step]) -> List<Step>? {
+  claim never panics
+  claim terminates
   claim if result is some(steps) { agree(steps, run) }
 
   match run {

@@ -65,6 +65,8 @@ const a_monday = 4
 // brought back by whole cycles, which make no difference to a step, and those are added again at
 // the end.
 pub fn follow(steps: [Step], start: DayNumber) -> i128 {
+  claim never panics
+  claim terminates
   claim result == exact_follow(steps, start)
   claim -(1 << 80) <= result <= 1 << 80  // This leaves callers room for their own sums.
 
@@ -88,6 +90,8 @@ pub fn follow(steps: [Step], start: DayNumber) -> i128 {
 }
 
 fn move(step: Step, day: DayNumber) -> NearDay {
+  claim never panics
+  claim terminates
   claim result == exact_move(step, day)
 
   match step {
