@@ -1,4 +1,4 @@
-import daterules { Rule, Step }
+import daterules { DayOffset, MonthOffset, Rule, Step }
 import time { Date }
 import ./helpers { SmallSteps, date, rule_of }
 import ./model
@@ -50,6 +50,23 @@ test moved {
 test "thirty days after month end, moved to the next Monday" {
   due = Rule([:end_of(:month), :days(30), :on_or_after(:monday)])
   expect due.apply(date("2027-01-08")) == date("2027-03-08")
+}
+
+test "the README's third Wednesday is the one from the 15th to the 21st" (start: Date) {
+  third = Rule([:start_of(:month), :on_or_after(:wednesday), :days(14)])
+  wednesdays = start.with_day(15).through(start.with_day(21)).filter(day => day.weekday() == 3)
+  expect third.apply(start) == wednesdays[0]
+}
+
+test "an offset can span the calendar, and no more" {
+  first = date("0000-01-01")
+  last = date("9999-12-31")
+  days = time.days_between(first, last)
+  months = first.months_until(last)
+
+  sign = each(1, -1)
+  expect DayOffset.of(sign * days) is not none and DayOffset.of(sign * (days + 1)) is none
+  expect MonthOffset.of(sign * months) is not none and MonthOffset.of(sign * (months + 1)) is none
 }
 
 test "a rule may pass outside the calendar on its way" {
