@@ -3,7 +3,7 @@
 import time { Date }
 import ./core/calendar
 import ./core/step
-import ./daterules { DayOffset, MonthOffset, Period, Rule, Weekday }
+import ./daterules { DayOffset, MonthOffset, Period, Rule, Step, Weekday }
 
 // The first laws say what each step does in the time package's terms, so that they share nothing
 // with the definitions that the other claims are written in.
@@ -70,7 +70,7 @@ pub proof fn a_period_ends_on_its_last_day(period: Period, start: Date) {
   one_step_gives(:end_of(period), start, expected)
 }
 
-proof fn one_step_gives(only: step.Step, start: Date, end: Date) {
+proof fn one_step_gives(only: Step, start: Date, end: Date) {
   require step.exact_move(only, time.epoch_day(start)) == time.epoch_day(end)
 
   claim Rule([only]).apply(start) == end
@@ -137,12 +137,17 @@ pub proof fn a_weekday_move_finds_nothing_else(weekday: Weekday, start: Date, en
   one_step_gave(:on_or_before(weekday), start, end)
 }
 
-proof fn one_step_gave(only: step.Step, start: Date, end: Date) {
+proof fn one_step_gave(only: Step, start: Date, end: Date) {
   spec reached = step.exact_move(only, time.epoch_day(start))
 
   claim if Rule([only]).apply(start) == end { reached == time.epoch_day(end) }
 
   time.date_round_trip_from_day(reached)
+}
+
+pub proof fn a_rule_keeps_its_steps(first: List<Step>, second: List<Step>) {
+  claim Rule(first).steps() == first
+  claim Rule(first).then(Rule(second)).steps() == first + second
 }
 
 pub proof fn a_chain_is_its_parts_in_turn(first: Rule, second: Rule, start: Date) {
@@ -151,4 +156,51 @@ pub proof fn a_chain_is_its_parts_in_turn(first: Rule, second: Rule, start: Date
   }
 
   step.follow_in_turn(first.steps(), second.steps(), time.epoch_day(start))
+}
+
+// The date that's reached by applying each step as a rule of its own, or none if one gives no date.
+spec fn one_at_a_time(steps: [Step], start: Date) -> Date? {
+  last = steps.last() else return start
+  reached = one_at_a_time(steps[..steps.size - 1], start) else return none
+  Rule([last]).apply(reached)
+}
+
+pub proof fn a_rule_is_its_steps_in_turn(steps: List<Step>, start: Date) {
+  claim if one_at_a_time(steps, start) is some(end) {
+    Rule(steps).apply(start) == end and Rule(steps).simplified().apply(start) == end
+  }
+
+  if one_at_a_time(steps, start) is some(end) {
+    steps_reach(steps, start)
+    time.epoch_day_round_trip(end)
+  }
+}
+
+proof fn steps_reach(steps: [Step], start: Date) {
+  claim if one_at_a_time(steps, start) is some(end) {
+    step.exact_follow(steps, time.epoch_day(start)) == time.epoch_day(end)
+  }
+
+  if steps.last() is some(last) {
+    spec others = steps[..steps.size - 1]
+    steps_reach(others, start)
+    if one_at_a_time(others, start) is some(middle) and one_at_a_time(steps, start) is some(end) {
+      one_step_gave(last, middle, end)
+    }
+  }
+}
+
+// The laws above stop where a step leaves the calendar. This one says that it's the same calendar
+// out there: a rule gives the same date if it's applied whole 400-year cycles away.
+pub proof fn steps_do_the_same_in_every_cycle(rule: Rule, cycles: Int, start: Date) {
+  require -24 <= cycles <= 24
+
+  spec days = cycles * 146_097
+  claim Rule([:days(days)]).then(rule).then(Rule([:days(-days)])).apply(start) == rule.apply(start)
+
+  spec day = time.epoch_day(start)
+  spec away: List<Step> = [:days(days)]
+  step.follow_in_turn(away, rule.steps(), day)
+  step.follow_in_turn(away + rule.steps(), [:days(-days)], day)
+  step.follow_repeats(rule.steps(), day, cycles)
 }
