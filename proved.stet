@@ -204,3 +204,49 @@ pub proof fn steps_do_the_same_in_every_cycle(rule: Rule, cycles: Int, start: Da
   step.follow_in_turn(away + rule.steps(), [:days(-days)], day)
   step.follow_repeats(rule.steps(), day, cycles)
 }
+
+// Comparing only sees the results that are Dates. That's enough for one rule to stand in for
+// another in any chain, if it moves no date by more than 9,600 years.
+pub proof fn the_same_rules_stay_the_same_in_a_chain(
+  one: Rule,
+  other: Rule,
+  earlier: Rule,
+  later: Rule,
+  start: Date,
+) {
+  require one.is_same_as(other) and stays_within_9600_years(one)
+
+  claim earlier.then(one).then(later).apply(start) == earlier.then(other).then(later).apply(start)
+
+  spec day = time.epoch_day(start)
+  agree_off_the_calendar(one, other, step.exact_follow(earlier.steps(), day))
+  step.follow_in_turn(earlier.steps(), one.steps(), day)
+  step.follow_in_turn(earlier.steps(), other.steps(), day)
+  step.follow_in_turn(earlier.steps() + one.steps(), later.steps(), day)
+  step.follow_in_turn(earlier.steps() + other.steps(), later.steps(), day)
+}
+
+spec fn stays_within_9600_years(rule: Rule) -> Bool {
+  every date: Date {
+    day = time.epoch_day(date)
+    -24 * 146_097 <= step.exact_follow(rule.steps(), day) - day <= 24 * 146_097
+  }
+}
+
+proof fn agree_off_the_calendar(one: Rule, other: Rule, day: Int) {
+  require one.is_same_as(other) and stays_within_9600_years(one)
+
+  claim step.exact_follow(one.steps(), day) == step.exact_follow(other.steps(), day)
+
+  // The same day has a result in the first cycle if the rule goes forward, and else in the last.
+  spec to_first = -(day - calendar.first_day).floor_div(146_097)
+  spec cycles = to_first + if step.exact_follow(one.steps(), day) >= day { 0 } else { 24 }
+  spec near = day + cycles * 146_097
+  spec date = time.date_of_epoch_day(near)
+  time.date_round_trip_from_day(near)
+  step.follow_repeats(one.steps(), day, cycles)
+  step.follow_repeats(other.steps(), day, cycles)
+  prove one.outcome(date) is not none and one.outcome(date) == other.outcome(date)
+  time.date_round_trip_from_day(step.exact_follow(one.steps(), near))
+  time.date_round_trip_from_day(step.exact_follow(other.steps(), near))
+}

@@ -28,6 +28,14 @@ test "rules that move by thousands of years differ on a date that shows it" {
   expect nowhere.is_same_as(Rule([:days(-3_652_424), :days(-1)]))
 }
 
+test "rules that give no date are the same, though a chain can tell them apart" {
+  too_late = Rule([:days(3_652_424), :days(1)])
+  too_early = Rule([:days(-3_652_424), :days(-1)])
+  back = Rule([:days(-3_652_424)])
+  expect too_late.is_same_as(too_early)
+  expect too_late.then(back).find_difference(too_early.then(back)) == date("2000-01-01")
+}
+
 test "the model confirms each verdict" (first: SmallSteps, second: SmallSteps, starts: List<Date>) {
   set_time_limit(120s)
   left = rule_of(first)
