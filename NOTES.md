@@ -15,5 +15,5 @@
 ## Other rules
 - Comparing goes by what `apply` returns. So two rules that give no date at all are the same, even if one goes past the year 9999 and the other before the year 0. Only rules that move dates by more than 9,600 years can be the same and yet differ once more steps are chained on.
 - A date that has no result has no delay.
-- The date that comes with a delay or a difference is the first such date from 2000-01-01 on. If its result would be off the calendar, it's moved by as few 400-year cycles as will bring the result back.
+- The date that comes with a delay or a difference is the first such date from 2000-01-01 on. If its result would be off the calendar, it's moved by as few 400-year cycles as will bring the result back. For a difference, that's the result of the rule that `find_difference` is called on, or the other's if no cycle will do.
 - Simplifying leaves two offsets apart if their sum is too large for one step.

@@ -28,6 +28,13 @@ test "rules that move by thousands of years differ on a date that shows it" {
   expect nowhere.is_same_as(Rule([:days(-3_652_424), :days(-1)]))
 }
 
+test "an example is moved by as few cycles as give the first rule a result" {
+  far = Rule([:months(100_000)])  // 8,333 years and 4 months
+  expect far.find_difference(Rule([])) == date("1600-01-01")
+  expect Rule([]).find_difference(far) == date("2000-01-01")
+  expect Rule([:months(-30_000)]).find_difference(Rule([])) == date("2800-01-01")
+}
+
 test "rules that give no date are the same, though a chain can tell them apart" {
   too_late = Rule([:days(3_652_424), :days(1)])
   too_early = Rule([:days(-3_652_424), :days(-1)])

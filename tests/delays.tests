@@ -1,4 +1,4 @@
-import daterules { Delay, Rule, Step }
+import daterules { DayOffset, Delay, Rule, Step }
 import time { Date }
 import ./helpers { SmallSteps, date, rule_of }
 import ./model
@@ -21,6 +21,18 @@ test delay_range {
 
 test "a delay comes with its first start from the year 2000 on" {
   expect Rule([:months(48)]).delays()?.shortest == Delay { days: 1460, start: date("2096-02-29") }
+  expect Rule([:months(48)]).delays()?.longest == Delay { days: 1461, start: date("2000-01-01") }
+}
+
+test "a start is moved by as few cycles as give it a result" (count: DayOffset) {
+  set_time_limit(120s)
+  delay = Rule([:days(count)]).delays()?.shortest else panic("every offset fits somewhere")
+
+  // Every date has the same delay, so the example is a January 1 if any of those has a result.
+  starts = List.filled_by(25, cycle => Date { year: cycle * 400, month: 1, day: 1 })
+  with_results = starts.filter(start => start.plus_days(count) is not none)
+  nearest = with_results.min_by(start => (start.year - 2000).abs()) else return
+  expect delay == Delay { days: count, start: nearest }
 }
 
 test "only the dates that have a result count" {

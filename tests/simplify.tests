@@ -11,6 +11,8 @@ test simplified {
   [:days(10), :days(20)]                  => [:days(30)]
   [:days(5), :months(1), :days(3), :days(-3)] => [:days(5), :months(1)]
   [:days(1), :on_or_after(:friday)]       => [:next(:friday)]
+  [:days(-1), :next(:friday)]             => [:on_or_after(:friday)]
+  [:days(-1), :on_or_before(:friday)]     => [:previous(:friday)]
   [:next(:friday), :days(-7)]             => [:on_or_before(:friday)]
   [:next(:friday), :on_or_after(:friday)] => [:next(:friday)]
   [:next(:monday), :next(:friday), :next(:friday)] => [:days(12), :on_or_after(:friday)]

@@ -5,6 +5,7 @@ fn shown(steps: List<Step>) -> Text { "{Rule(steps)}" }
 test shown {
   []                                    => "the same day"
   [:days(1), :days(-30)]                => "1 day later, then 30 days earlier"
+  [:days(0), :months(0)]                => "0 days later, then 0 months later"
   [:months(-1), :months(6)]             => "1 month earlier, then 6 months later"
   [:start_of(:quarter), :end_of(:year)] => "start of quarter, then end of year"
   [:next(:friday), :previous(:sunday)]  => "next Friday, then previous Sunday"
@@ -14,5 +15,5 @@ test shown {
 
 test "each weekday prints under its own name" {
   weekday = each(Weekday.all)
-  expect shown([:next(weekday)]).lower_ascii() == "next {weekday.name}"
+  expect shown([:next(weekday)]) == "next {weekday.name[..1].upper_ascii()}{weekday.name[1..]}"
 }
