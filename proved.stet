@@ -22,10 +22,7 @@ pub proof fn a_month_offset_adds_months(count: MonthOffset, start: Date) {
   calendar.day_is_in_one_month(end, month)
   calendar.day_is_in_one_month(end, month + 1)
   calendar.dates_fill_whole_months(end)
-  if start.plus_months(count) is some(expected) {
-    calendar.date_is_on_the_calendar(expected)
-    time.epoch_day_round_trip(expected)
-  }
+  if start.plus_months(count) is some(expected) { calendar.date_is_on_the_calendar(expected) }
 }
 
 spec fn first_month(period: Period, date: Date) -> time.Month {
@@ -51,8 +48,6 @@ pub proof fn a_period_starts_on_its_first_day(period: Period, start: Date) {
 
   calendar.date_is_on_the_calendar(start)
   calendar.date_is_on_the_calendar(expected)
-  prove step.exact_first_month(period, start.year * 12 + start.month - 1)
-    == start.year * 12 + expected.month - 1
   one_step_gives(:start_of(period), start, expected)
 }
 
@@ -103,18 +98,11 @@ pub proof fn a_weekday_move_finds_its_weekday(weekday: Weekday, start: Date, day
   claim if -6 <= days <= 0 { Rule([:on_or_before(weekday)]).apply(start) == end }
 
   if end is some(date) {
-    prove time.epoch_day(date) == time.epoch_day(start) + days
-    weekday_matches(weekday, date)
     if 1 <= days <= 7 { one_step_gives(:next(weekday), start, date) }
     if 0 <= days <= 6 { one_step_gives(:on_or_after(weekday), start, date) }
     if -7 <= days <= -1 { one_step_gives(:previous(weekday), start, date) }
     if -6 <= days <= 0 { one_step_gives(:on_or_before(weekday), start, date) }
   }
-}
-
-proof fn weekday_matches(weekday: Weekday, date: Date) {
-  claim (date.weekday() == number_of(weekday))
-    == (step.days_since(weekday, time.epoch_day(date)) == 0)
 }
 
 // The law above leaves out a move that would leave the calendar. This one shows that it can't give
@@ -130,7 +118,6 @@ pub proof fn a_weekday_move_finds_nothing_else(weekday: Weekday, start: Date, en
     is_that_weekday and -6 <= days <= 0
   }
 
-  weekday_matches(weekday, end)
   one_step_gave(:next(weekday), start, end)
   one_step_gave(:on_or_after(weekday), start, end)
   one_step_gave(:previous(weekday), start, end)
@@ -141,8 +128,6 @@ proof fn one_step_gave(only: Step, start: Date, end: Date) {
   spec reached = step.exact_move(only, time.epoch_day(start))
 
   claim if Rule([only]).apply(start) == end { reached == time.epoch_day(end) }
-
-  time.date_round_trip_from_day(reached)
 }
 
 pub proof fn a_rule_keeps_its_steps(first: List<Step>, second: List<Step>) {
@@ -170,10 +155,7 @@ pub proof fn a_rule_is_its_steps_in_turn(steps: List<Step>, start: Date) {
     Rule(steps).apply(start) == end and Rule(steps).simplified().apply(start) == end
   }
 
-  if one_at_a_time(steps, start) is some(end) {
-    steps_reach(steps, start)
-    time.epoch_day_round_trip(end)
-  }
+  if one_at_a_time(steps, start) is some(end) { steps_reach(steps, start) }
 }
 
 proof fn steps_reach(steps: [Step], start: Date) {
@@ -201,7 +183,6 @@ pub proof fn steps_do_the_same_in_every_cycle(rule: Rule, cycles: Int, start: Da
   spec day = time.epoch_day(start)
   spec away: List<Step> = [:days(days)]
   step.follow_in_turn(away, rule.steps(), day)
-  step.follow_in_turn(away + rule.steps(), [:days(-days)], day)
   step.follow_repeats(rule.steps(), day, cycles)
 }
 
@@ -220,8 +201,6 @@ pub proof fn the_same_rules_stay_the_same_in_a_chain(
 
   spec day = time.epoch_day(start)
   agree_off_the_calendar(one, other, step.exact_follow(earlier.steps(), day))
-  step.follow_in_turn(earlier.steps(), one.steps(), day)
-  step.follow_in_turn(earlier.steps(), other.steps(), day)
   step.follow_in_turn(earlier.steps() + one.steps(), later.steps(), day)
   step.follow_in_turn(earlier.steps() + other.steps(), later.steps(), day)
 }

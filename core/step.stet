@@ -72,7 +72,10 @@ pub fn follow(steps: [Step], start: DayNumber) -> i128 {
 
   var day: DayNumber = start, cycles = 0
   for at, step in steps {
+    // The real day is this many cycles from the one that's kept.
     invariant day + cycles * cycle_days == exact_follow(steps[..at], start)
+
+    // A list has at most 2^48 steps, so the count of cycles fits.
     invariant -51 * at <= cycles <= 51 * at
 
     proof move_repeats(step, day, cycles)

@@ -92,6 +92,8 @@ pub proof fn replace_within(before: [Step], removed: [Step], added: [Step], afte
     // Each side is its three parts in turn, and the middle parts agree.
     follow_in_turn(before, added, day.number)
     follow_in_turn(before, removed, day.number)
+
+    // So the last part starts from the same day on both sides.
     follow_in_turn(before + added, after, day.number)
     follow_in_turn(before + removed, after, day.number)
   }
