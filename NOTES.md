@@ -11,6 +11,7 @@
 4. Running backward returns exactly the dates that lead to the target, which may be none.
 5. Rules called different come with a date on which they differ, and rules called equal agree on every date.
 6. No date has a delay below the shortest or above the longest, and some date has each.
+7. No call panics or runs forever, however long the rule is.
 
 ## Other rules
 - Comparing goes by what `apply` returns. So two rules that give no date at all are the same, even if one goes past the year 9999 and the other before the year 0. Only rules that move dates by more than 9,600 years can be the same and yet differ once more steps are chained on.

@@ -56,12 +56,25 @@ Dates are `time.Date`s, of the years 0 to 9999, and one offset can span that who
 The last three try the 146,097 days of the calendar's 400-year cycle, which takes about 5 ms for each step. The others take at most a few seconds for a million steps.
 
 ## What's proved
-These hold for every rule and every date.
-- Each step gives the date that the table says, by the `time` package's calendar (proved.stet).
-- If one rule gives a date, chaining another onto it gives what that other rule gives from there. A chain may also give a date where its first part gives none, since only the final result has to be in the years 0 to 9999.
-- A simplified rule gives the same result as the original, and has no more steps. Simplifying always ends.
+These hold for every rule and every date, unless they give a limit.
+- Every call returns. None panics, overflows or loops forever, however long the rule is.
+- Each step gives the date that the table says, by the `time` package's calendar and its weekdays (proved.stet).
+- If a rule's steps give a date when they're applied one at a time, the rule gives that date, before and after simplifying. Likewise, if one rule gives a date, chaining another onto it gives what that other rule gives from there.
+- A rule may also give a date where one of its steps gives none, since only the final result has to be in the years 0 to 9999. The calendar is the same outside them: a rule gives the same result if it's applied whole 400-year cycles away, up to 9,600 years, and moved back.
+- A rule keeps the steps that it was given, and a chain has those of its parts, in order.
+- A simplified rule gives the same result as the original, and has no more steps.
 - Running backward lists exactly the dates that lead to the target, each once and in order.
-- Rules called different come with a date on which they differ. Rules called the same agree on every date, and not just on one cycle.
+- Rules called different come with a date on which they differ. Rules called the same agree on every date, and not just on one cycle. One can stand in for the other in any chain, if it moves no date by more than 9,600 years.
 - The shortest and the longest delay each come with a date that has it, and no date has a delay outside them.
 
-How much simplifying shortens a rule, which date is chosen as an example, and how a rule prints are only tested. The tests also compare the package with a model that walks the calendar a day at a time. Overflow of the day count is checked at run time, and would take a rule of over a trillion steps.
+The proofs take std's claims as given, including the `time` package's. They don't cover running out of memory, or how long a call takes. No rule rests on a check at run time.
+
+## What's only tested
+- How much simplifying shortens a rule, and how it spells the result.
+- Which date is chosen as an example of a delay or a difference.
+- The words that a rule prints as.
+- The limits of `DayOffset` and `MonthOffset`, and that rules have no `==`.
+- That each call finishes on a very long rule (test/long_rules.stet). The times above were measured by hand.
+- The demo, and the example at the top of this page, which test/readme.sh runs in a new project.
+
+The tests also compare the package with a model that walks the calendar a day at a time, and shares no arithmetic with it or with `time`.
