@@ -62,7 +62,7 @@ These hold for every rule and every date, unless they give a limit.
 - If a rule's steps give a date when they're applied one at a time, the rule gives that date, before and after simplifying. Likewise, if one rule gives a date, chaining another onto it gives what that other rule gives from there.
 - A rule may also give a date where one of its steps gives none, since only the final result has to be in the years 0 to 9999. The calendar is the same outside them: a rule gives the same result if it's applied whole 400-year cycles away, up to 9,600 years, and moved back.
 - A rule keeps the steps that it was given, and a chain has those of its parts, in order.
-- A simplified rule gives the same result as the original, and has no more steps.
+- A simplified rule gives the same result as the original, on its own or anywhere in a chain, and has no more steps.
 - Running backward lists exactly the dates that lead to the target, each once and in order.
 - Rules called different come with a date on which they differ. Rules called the same agree on every date, and not just on one cycle. One can stand in for the other in any chain, if it moves no date by more than 9,600 years.
 - The shortest and the longest delay each come with a date that has it, and no date has a delay outside them.

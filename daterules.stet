@@ -75,6 +75,7 @@ pub fn Rule.simplified(self) -> Rule {
   claim never panics
   claim terminates
   claim every start: Date { result.outcome(start) == @outcome(start) }
+  claim step.agree(result.steps, @steps)  // They agree off the calendar too, where a chain may go.
   claim result.steps.size <= @steps.size
 
   Rule { steps: simplify.simplified(@steps) }

@@ -172,6 +172,22 @@ proof fn steps_reach(steps: [Step], start: Date) {
   }
 }
 
+// Unlike two rules that are only called the same, this needs no limit on how far a rule moves.
+pub proof fn a_part_of_a_chain_can_be_simplified(
+  middle: Rule,
+  earlier: Rule,
+  later: Rule,
+  start: Date,
+) {
+  claim earlier.then(middle.simplified()).then(later).apply(start)
+    == earlier.then(middle).then(later).apply(start)
+
+  step.replace_within(earlier.steps(), middle.steps(), middle.simplified().steps(), later.steps())
+  spec day = step.AnyDay { number: time.epoch_day(start) }
+  prove step.exact_follow(earlier.steps() + middle.simplified().steps() + later.steps(), day.number)
+    == step.exact_follow(earlier.steps() + middle.steps() + later.steps(), day.number)
+}
+
 // The laws above stop where a step leaves the calendar. This one says that it's the same calendar
 // out there: a rule gives the same date if it's applied whole 400-year cycles away.
 pub proof fn steps_do_the_same_in_every_cycle(rule: Rule, cycles: Int, start: Date) {

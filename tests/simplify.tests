@@ -60,6 +60,13 @@ test "the model gives the same dates for every three month steps" {
   expect starts.all(start => model.apply(rule.simplified(), start) == model.apply(rule, start))
 }
 
+test "a rule that gives no date still does the same in a chain after simplifying" {
+  away = Rule([:days(3_652_424), :days(5), :days(-3)])
+  back = Rule([:days(-3_652_424)])
+  expect away.delays() is none
+  expect away.simplified().then(back).apply(date("2027-01-08")) == date("2027-01-10")
+}
+
 test "simplifying again changes nothing" (steps: List<Step>) {
   once = simplified(steps)
   expect simplified(once) == once
