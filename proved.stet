@@ -1,5 +1,8 @@
 // Laws about the package's public calls. This file is only here for its proofs.
 
+// The same line in daterules.stet doesn't reach this file, since nothing imports it.
+must be proved
+
 import time { Date }
 import ./core/calendar
 import ./core/step
