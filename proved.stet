@@ -186,9 +186,6 @@ pub proof fn a_part_of_a_chain_can_be_simplified(
     == earlier.then(middle).then(later).apply(start)
 
   step.replace_within(earlier.steps(), middle.steps(), middle.simplified().steps(), later.steps())
-  spec day = step.AnyDay { number: time.epoch_day(start) }
-  prove step.exact_follow(earlier.steps() + middle.simplified().steps() + later.steps(), day.number)
-    == step.exact_follow(earlier.steps() + middle.steps() + later.steps(), day.number)
 }
 
 // The laws above stop where a step leaves the calendar. This one says that it's the same calendar

@@ -95,7 +95,7 @@ pub proof fn replace_within(before: [Step], removed: [Step], added: [Step], afte
 
     // So the last part starts from the same day on both sides.
     follow_in_turn(before + added, after, day.number)
-    follow_in_turn(before + removed, after, day.number)
+    follow_in_turn(before + removed, after, day.number)  // The other side, likewise.
   }
 }
 
