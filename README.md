@@ -39,7 +39,7 @@ fn main() {
 
 A week starts at `:on_or_before(:monday)`, or whichever day yours begins on. A month's third Wednesday is `[:start_of(:month), :on_or_after(:wednesday), :days(14)]`. There are no holidays or business days.
 
-Dates are `time.Date`s, of the years 0 to 9999, and one offset can span that whole range. For a number from outside, `DayOffset.of(n)` and `MonthOffset.of(n)` return none if it's any larger.
+Dates are `time.Date`s, of the years 0 to 9999, and one offset can span that whole range. `:days(n)` and `:months(n)` panic in your code if n is any larger, so check a number from outside with `DayOffset.of(n)` or `MonthOffset.of(n)`, which return none instead.
 
 ## Calls
 | Call | What it returns |
@@ -51,9 +51,9 @@ Dates are `time.Date`s, of the years 0 to 9999, and one offset can span that who
 | `rule.starts_for(target)` | Every date that leads to the target, earliest first |
 | `rule.delays()` | The `shortest` and `longest` delay, each with its `days` and a `start` that has it. A move back is negative. It's none if no date has a result |
 | `rule.is_same_as(other)` | Whether they agree on every date. Rules have no `==`, so that nobody compares their spelling by mistake |
-| `rule.find_difference(other)` | A date on which they differ, or none if they're the same |
+| `rule.find_difference(other)` | A date on which they differ, or none if they're the same. One of them may give no date there |
 
-The last three try the 146,097 days of the calendar's 400-year cycle, which takes about 5 ms for each step. The others take at most a few seconds for a million steps.
+The last three try the 146,097 days of the calendar's 400-year cycle, which takes from 1 ms for each weekday move to 10 ms for each month offset, in both rules if they're compared. The others take at most a few seconds for a million steps.
 
 ## What's proved
 These hold for every rule and every date, unless they give a limit.
