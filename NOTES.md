@@ -3,6 +3,9 @@
 ## Open questions
 - **Does "the next Monday" move a date that's already a Monday?** SPEC.md doesn't say, so there's a step for each reading. `:next` always moves, and `:on_or_after` stays.
 - **What happens at the ends of the calendar?** Dates are `time.Date`s, of the years 0 to 9999. A rule gives no date if its result is outside them, but its steps may pass outside on the way. Otherwise "a day later, then a day earlier" couldn't be simplified to nothing. So there a chain can give a date where its steps, applied one at a time, give none.
+- **Should rules be the same if they only differ outside the calendar?** They are today, since SPEC.md wants a date to show each difference. But `[:days(3_652_424), :days(1)]` and `[:days(3_652_424), :days(2)]` are then the same, and end a day apart once `:days(-3_652_424)` is chained on. Calling them different would need a verdict that comes with no date.
+- **Should a difference come with a date for which both rules have a result, if there is one?** Today only one of them has to. `Rule([]).find_difference(Rule([:months(-30_000)]))` gives 2000-01-01, where the second rule gives none, though both have results from 2500 on.
+- **Should a rule have a form to be saved or sent in?** SPEC.md doesn't ask for one. Neither a rule nor its steps can be encoded as `Json` or `Bytes`, so a caller who stores rules has to convert each step to a type of their own. The package could offer that, but later versions would have to keep its format.
 
 ## Rules that must always hold
 1. Each step gives the date that a person with a calendar would.
