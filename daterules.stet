@@ -16,12 +16,14 @@ import ./core/calendar { first_day, last_day }
 import ./core/cycle
 import ./core/simplify
 import ./core/step { exact_follow, follow }
+import ./core/working
 
 pub type Step = step.Step
 pub type Period = step.Period
 pub type Weekday = step.Weekday
 pub type DayOffset = step.DayOffset
 pub type MonthOffset = step.MonthOffset
+pub type WorkingCalendar = working.WorkingCalendar
 pub type Delay = cycle.Delay
 pub type Delays = cycle.Delays
 

@@ -57,7 +57,7 @@ fn offset_text(count: DayOffset, one: Str, many: Str) -> Text {
 }
 
 // January 5, 1970.
-const a_monday = 4
+pub const a_monday = 4
 
 // Returns the day that the steps lead to, when each starts from the result of the one before.
 //

@@ -1,7 +1,33 @@
-import daterules { Period, Rule, Step, Weekday }
+import daterules { Period, Rule, Step, Weekday, WorkingCalendar }
 import time { Date }
 
 pub fn date(text: Str) -> Date { Date.parse(text) else panic("{text} isn't a date") }
+
+pub fn calendar_of(name: Str, weekend: [Weekday], holidays: [Date]) -> WorkingCalendar {
+  WorkingCalendar.of(name, weekend, holidays) else panic("{name} has no working days")
+}
+
+// A calendar with a weekend of Saturday and Sunday.
+pub fn closed_on(name: Str, holidays: [Str]) -> WorkingCalendar {
+  calendar_of(name, [:saturday, :sunday], holidays.map(text => date(text)))
+}
+
+pub fn plain() -> WorkingCalendar { closed_on("Plain", []) }
+
+pub fn cairo() -> WorkingCalendar { calendar_of("Cairo", [:friday, :saturday], []) }
+
+pub fn london() -> WorkingCalendar {
+  closed_on("London", [
+    "2027-01-01",
+    "2027-03-26",
+    "2027-03-29",
+    "2027-05-03",
+    "2027-05-31",
+    "2027-08-30",
+    "2027-12-27",
+    "2027-12-28",
+  ])
+}
 
 // Steps with offsets of any size. There are few, since a test may take them from 146,097 days.
 pub type FewSteps = List<Step> where it.size <= 8
