@@ -6,7 +6,7 @@ import ./step { AnyDay, DayOffset, Step, Weekday, days_since, exact_follow, exac
 // Adds `days`, and then moves 0 to 6 days forward to `weekday`, if there is one.
 pub data Hop { days: Int, weekday: Weekday? }
 
-// Returns none for a step that depends on the month.
+// Returns none for a step that depends on the month or on a working calendar.
 pub fn Hop.of(step: Step) -> Hop? {
   claim never panics
   claim terminates
@@ -22,6 +22,7 @@ pub fn Hop.of(step: Step) -> Hop? {
     :previous(weekday) => Hop { days: -7, weekday }
     :on_or_before(weekday) => Hop { days: -6, weekday }
     :months(_) | :start_of(_) | :end_of(_) => none
+    :working_days(_, _) | :following(_) | :preceding(_) | :modified_following(_) => none
   }
 }
 

@@ -4,6 +4,7 @@ part proofs/step
 
 import time { DayNumber }
 import ./calendar { NearDay, cycle_days, exact_month_of, exact_month_start, month_of, month_start }
+import ./working { WorkingCalendar }
 
 // An offset can reach from any Date to any other.
 pub type DayOffset = Int where -3_652_424 <= it <= 3_652_424
@@ -36,6 +37,11 @@ pub type Step =
   | on_or_after(Weekday)   // 0 to 6 days later.
   | previous(Weekday)      // 1 to 7 days earlier.
   | on_or_before(Weekday)  // 0 to 6 days earlier.
+  // To the nth working day after the date, or before it if n is negative. Zero is `following`.
+  | working_days(DayOffset, WorkingCalendar)
+  | following(WorkingCalendar)           // To the first working day on or after the date.
+  | preceding(WorkingCalendar)           // To the last working day on or before it.
+  | modified_following(WorkingCalendar)  // `following`, or `preceding` if that leaves the month.
 
 Step is Shown {
   fn text(self) -> Text {
@@ -48,6 +54,12 @@ Step is Shown {
       :on_or_after(weekday) => "{weekday.title} on or after"
       :previous(weekday) => "previous {weekday.title}"
       :on_or_before(weekday) => "{weekday.title} on or before"
+      :working_days(count, workdays) => {
+        "{offset_text(count, "working day", "working days")} ({workdays.name()})"
+      }
+      :following(workdays) => "working day on or after ({workdays.name()})"
+      :preceding(workdays) => "working day on or before ({workdays.name()})"
+      :modified_following(workdays) => "modified following ({workdays.name()})"
     }
   }
 }
@@ -62,8 +74,8 @@ pub const a_monday = 4
 // Returns the day that the steps lead to, when each starts from the result of the one before.
 //
 // Enough steps could go further than an Int can count. So a day that leaves a Date's range is
-// brought back by whole cycles, which make no difference to a step, and those are added again at
-// the end.
+// brought back by whole cycles, which make no difference to months or weekdays, and those are added
+// again at the end.
 pub fn follow(steps: [Step], start: DayNumber) -> i128 {
   claim never panics
   claim terminates
@@ -78,8 +90,7 @@ pub fn follow(steps: [Step], start: DayNumber) -> i128 {
     // A list has at most 2^48 steps, so the count of cycles fits.
     invariant -51 * at <= cycles <= 51 * at
 
-    proof move_repeats(step, day, cycles)
-    reached = move(step, day)
+    reached = move(step, day, cycles)
     if DayNumber.of(reached) is some(in_range) {
       day = in_range
     } else {
@@ -92,10 +103,11 @@ pub fn follow(steps: [Step], start: DayNumber) -> i128 {
   i128(cycles) * cycle_days + day
 }
 
-fn move(step: Step, day: DayNumber) -> NearDay {
+// Both `day` and the result are this many cycles short of the real days.
+fn move(step: Step, day: DayNumber, cycles: Int) -> Int {
   claim never panics
   claim terminates
-  claim result == exact_move(step, day)
+  claim result + cycles * cycle_days == exact_move(step, day + cycles * cycle_days)
 
   match step {
     :days(count) => day + count
@@ -110,7 +122,20 @@ fn move(step: Step, day: DayNumber) -> NearDay {
     :on_or_after(weekday) => first_from(day, weekday)
     :previous(weekday) => first_from(day - 7, weekday)
     :on_or_before(weekday) => first_from(day - 6, weekday)
+    :working_days(count, workdays) => count_from(day, cycles, count, workdays)
+    :following(workdays) => count_from(day, cycles, 0, workdays)
+    :preceding(workdays) => count_from(day + 1, cycles, -1, workdays)
+    :modified_following(workdays) => {
+      following = count_from(day, cycles, 0, workdays)
+      is_in_month = following == day or following < month_start(month_of(day) + 1)
+      if is_in_month { following } else { count_from(day + 1, cycles, -1, workdays) }
+    }
   }
+}
+
+// Holidays don't come again in the next cycle, so working days are counted from the real day.
+fn count_from(day: NearDay, cycles: Int, count: DayOffset, workdays: WorkingCalendar) -> Int {
+  day + workdays.distance(i128(cycles) * cycle_days + day, count)
 }
 
 // Returns the first month of the period that a day is in.
@@ -145,6 +170,13 @@ pub spec fn exact_move(step: Step, day: Int) -> Int {
     :on_or_after(weekday) => day + 6 - days_since(weekday, day - 1)
     :previous(weekday) => day - 1 - days_since(weekday, day - 1)
     :on_or_before(weekday) => day - days_since(weekday, day)
+    :working_days(count, workdays) => workdays.exact_counted(day, count)
+    :following(workdays) => workdays.exact_following(day)
+    :preceding(workdays) => workdays.exact_preceding(day)
+    :modified_following(workdays) => {
+      following = workdays.exact_following(day)
+      if exact_month_of(following) == month { following } else { workdays.exact_preceding(day) }
+    }
   }
 }
 

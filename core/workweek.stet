@@ -1,5 +1,8 @@
 // The days that a weekend leaves open, in every week of the endless calendar.
+//
+// The open days are numbered in order, from 0 for the first one on or after `a_monday`.
 
+import ./ascending { count_below, exact_below }
 import ./step { Weekday, a_monday }
 
 // Each open weekday is kept as its number of days after Monday.
@@ -23,3 +26,29 @@ pub fn Workweek.of(weekend: [Weekday]) -> Workweek? {
 }
 
 pub fn Workweek.is_open(self, day: Int) -> Bool { @days.has((day - a_monday).floor_mod(7)) }
+
+// Returns the number of the first open day on or after this one.
+pub fn Workweek.number_from(self, day: i128) -> i128 {
+  weeks = (day - a_monday).floor_div(7)
+  weeks * @days.size + count_below(@days, day - a_monday - weeks * 7)
+}
+
+// Returns the open day that has this number.
+pub fn Workweek.day_numbered(self, number: i128) -> i128 {
+  weeks = number.floor_div(@days.size)
+  a_monday + weeks * 7 + @days[Int(number - weeks * @days.size)]
+}
+
+// Claims use the exact_ functions, whose numbers can't overflow.
+
+pub spec fn Workweek.exact_number(self, day: Int) -> Int {
+  opaque
+
+  (day - a_monday).floor_div(7) * @days.size + exact_below(@days, (day - a_monday).floor_mod(7))
+}
+
+pub spec fn Workweek.exact_day(self, number: Int) -> Int {
+  opaque
+
+  a_monday + number.floor_div(@days.size) * 7 + @days[number.floor_mod(@days.size)]
+}

@@ -60,3 +60,49 @@ pub fn rule_of(steps: [SmallStep]) -> Rule {
     :on_or_before(weekday) => Step.on_or_before(weekday)
   }))
 }
+
+// A rule on two calendars, whose holidays come in runs around one date so that its steps meet them.
+pub data Trial { place: Place, first: Closures, second: Closures, steps: TrialSteps }
+
+pub type Place = first_year | last_year | around_2000 | anywhere(Date)
+pub data Closures { works_on: Weekday, weekend: List<Weekday>, runs: List<Run> }
+pub data Run { from: SmallDays, length: RunLength }
+pub type RunLength = Int where 1 <= it <= 40
+
+pub type TrialSteps = List<TrialStep> where it.size <= 4
+
+pub type TrialStep =
+  | other(SmallStep)
+  | working_days(SmallMonths, Bool)  // The Bool chooses the second calendar.
+  | following(Bool)
+  | preceding(Bool)
+  | modified_following(Bool)
+
+pub fn Trial.rule(self) -> Rule {
+  calendars = [@calendar(@first), @calendar(@second)]
+  Rule(@steps.map(step => match step {
+    :other(small) => rule_of([small]).steps()[0]
+    :working_days(count, which) => Step.working_days(count, calendars[Int(which)])
+    :following(which) => Step.following(calendars[Int(which)])
+    :preceding(which) => Step.preceding(calendars[Int(which)])
+    :modified_following(which) => Step.modified_following(calendars[Int(which)])
+  }))
+}
+
+pub fn Trial.starts(self) -> List<Date> { @dates(Run { from: -20, length: 40 }) }
+
+fn Trial.calendar(self, closures: Closures) -> WorkingCalendar {
+  weekend = closures.weekend.filter(day => day != closures.works_on)
+  calendar_of("Trial", weekend, closures.runs.flat_map(run => @dates(run)))
+}
+
+fn Trial.dates(self, run: Run) -> List<Date> {
+  middle = match @place {
+    :first_year => date("0000-01-01")
+    :last_year => date("9999-12-31")
+    :around_2000 => date("2000-01-01")
+    :anywhere(day) => day
+  }
+
+  List.filled_by(run.length, at => at).filter_map(at => middle.plus_days(run.from + at))
+}

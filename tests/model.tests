@@ -1,7 +1,8 @@
 // A slow model that turns the pages of a calendar one day at a time. It shares no arithmetic with
-// the package or with std's dates, and its years have no limits.
+// the package or with std's dates, and its years have no limits. It does ask a working calendar
+// about single dates, which calendars.tests covers.
 
-import daterules { Period, Rule, Step, Weekday }
+import daterules { Period, Rule, Step, Weekday, WorkingCalendar }
 import time { Date }
 
 data Page { year: Int, month: Int, day: Int }
@@ -30,7 +31,36 @@ fn Page.after(self, step: Step) -> Page {
     :on_or_after(weekday) => @turned_until(1, page => page.weekday() == weekday)
     :previous(weekday) => @turned(-1).turned_until(-1, page => page.weekday() == weekday)
     :on_or_before(weekday) => @turned_until(-1, page => page.weekday() == weekday)
+    :working_days(0, calendar) | :following(calendar) => @nearest_working(1, calendar)
+    :working_days(count, calendar) => {
+      var page = self
+      for _ in 0..count.abs() {
+        page = page.turned(count.sign()).nearest_working(count.sign(), calendar)
+      }
+
+      page
+    }
+    :preceding(calendar) => @nearest_working(-1, calendar)
+    :modified_following(calendar) => {
+      page = @nearest_working(1, calendar)
+      if page.year == @year and page.month == @month {
+        page
+      } else {
+        @nearest_working(-1, calendar)
+      }
+    }
   }
+}
+
+fn Page.nearest_working(self, direction: Int, calendar: WorkingCalendar) -> Page {
+  @turned_until(direction, page => page.is_working(calendar))
+}
+
+// A page that's no Date has no holiday, so it's like its weekday in a week that no test closes.
+fn Page.is_working(self, calendar: WorkingCalendar) -> Bool {
+  if Date.of(@year, @month, @day) is some(date) { return calendar.is_working_day(date) }
+  like = Page { year: 7000, month: 1, day: 1 }.turned_until(1, page => page.weekday() == @weekday())
+  like.is_working(calendar)
 }
 
 fn Page.turned_until(self, direction: Int, is_wanted: fn(Page) -> Bool) -> Page {
