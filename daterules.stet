@@ -14,8 +14,9 @@ import time { Date }
 import ./core/backward
 import ./core/calendar { first_day, last_day }
 import ./core/cycle
+import ./core/scan
 import ./core/simplify
-import ./core/step { exact_follow, follow }
+import ./core/step { exact_follow, follow, has_holidays }
 import ./core/working
 
 pub type Step = step.Step
@@ -107,7 +108,7 @@ pub fn Rule.delays(self) -> Delays? {
     }
   }
 
-  cycle.delays(@steps)
+  if has_holidays(@steps) { scan.delays(@steps) } else { cycle.delays(@steps) }
 }
 
 // Returns a date for which the two rules give different results, or none if they agree on every
@@ -120,7 +121,11 @@ pub fn Rule.find_difference(self, other: Rule) -> Date? {
     every start: Date { @outcome(start) == other.outcome(start) }
   }
 
-  cycle.find_difference(@steps, other.steps)
+  if has_holidays(@steps) or has_holidays(other.steps) {
+    scan.find_difference(@steps, other.steps)
+  } else {
+    cycle.find_difference(@steps, other.steps)
+  }
 }
 
 // Whether the two rules agree on every date, however they're written.

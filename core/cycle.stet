@@ -1,12 +1,13 @@
-// Answers questions about every date by trying one 400-year cycle. Steps move a date by as many
-// days as they move the same date of any other cycle, so each day stands for 25 dates.
+// Answers questions about every date by trying one 400-year cycle. Steps without holidays move a
+// date by as many days as they move the same date of any other cycle, so each day stands for 25
+// dates.
 
 import time { Date, DayNumber }
 import ./calendar { cycle_days, first_day, last_day }
 import ./step { DayOffset, Step, exact_follow, follow }
 
 // January 1, 2000. Any cycle would do, and this one gives examples that look familiar.
-const cycle_start = 10_957
+pub const cycle_start = 10_957
 const cycle_end = cycle_start + cycle_days
 
 type CycleDay = Int where cycle_start <= it < cycle_end
@@ -47,7 +48,7 @@ pub fn delays(steps: [Step]) -> Delays? {
   found
 }
 
-fn widened(found: Delays?, delay: Delay) -> Delays {
+pub fn widened(found: Delays?, delay: Delay) -> Delays {
   Delays { shortest, longest } = found else return Delays { shortest: delay, longest: delay }
   Delays {
     shortest: if delay.days < shortest.days { delay } else { shortest },

@@ -68,6 +68,20 @@ fn offset_text(count: DayOffset, one: Str, many: Str) -> Text {
   "{count.abs().with_noun(one, many)} {if count < 0 { "earlier" } else { "later" }}"
 }
 
+// Returns none for a step that doesn't go by working days.
+pub fn calendar_of(step: Step) -> read WorkingCalendar? {
+  match step {
+    :working_days(_, workdays) | :following(workdays) => workdays
+    :preceding(workdays) | :modified_following(workdays) => workdays
+    :days(_) | :months(_) | :start_of(_) | :end_of(_) => none
+    :next(_) | :on_or_after(_) | :previous(_) | :on_or_before(_) => none
+  }
+}
+
+pub fn has_holidays(steps: [Step]) -> Bool {
+  steps.any(step => calendar_of(step) is some(workdays) and workdays.has_holidays())
+}
+
 // January 5, 1970.
 pub const a_monday = 4
 

@@ -38,6 +38,9 @@ pub fn WorkingCalendar.of(name: Str, weekend: [Weekday], holidays: [Date]) -> Wo
 
 pub fn WorkingCalendar.name(self) -> Str { @contents.name }
 
+// Whether any of its holidays closes a day that the weekend leaves open.
+internal fn WorkingCalendar.has_holidays(self) -> Bool { not @contents.holidays.is_empty() }
+
 // Whether the date is neither on the weekend nor a holiday.
 pub fn WorkingCalendar.is_working_day(self, date: Date) -> Bool {
   day = date.day_number()

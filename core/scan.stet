@@ -1,0 +1,45 @@
+// Answers questions about every date by trying each one. Rules with holidays need this, since a
+// holiday doesn't come again in the next cycle.
+//
+// The dates take turns from January 1, 2000 to the last one, and then from the first, so that the
+// example that's found first is the one to show.
+
+import time { Date, DayNumber }
+import ./calendar { first_day, last_day }
+import ./cycle { Delay, Delays, cycle_start, widened }
+import ./step { Step, follow }
+
+const date_count = last_day - first_day + 1
+
+type Turn = Int where 0 <= it < date_count
+
+// Returns none if the steps take every date off the calendar.
+pub fn delays(steps: [Step]) -> Delays? {
+  var found: Delays? = none
+  for turn in 0..date_count {
+    day = day_at(turn)
+    end = end_from(steps, day) else continue
+    found = widened(found, Delay { days: end - day, start: Date.from_day_number(day) })
+  }
+
+  found
+}
+
+// Returns a date for which two lists of steps give different results, if there is one.
+pub fn find_difference(left: [Step], right: [Step]) -> Date? {
+  if left == right { return none }
+  for turn in 0..date_count {
+    day = day_at(turn)
+    if end_from(left, day) != end_from(right, day) { return Date.from_day_number(day) }
+  }
+
+  none
+}
+
+fn day_at(turn: Turn) -> DayNumber {
+  day = cycle_start + turn
+  if day <= last_day { day } else { day - date_count }
+}
+
+// Returns none if the steps end off the calendar.
+fn end_from(steps: [Step], day: DayNumber) -> DayNumber? { DayNumber.of(follow(steps, day)) }
