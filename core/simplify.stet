@@ -3,7 +3,7 @@
 part proofs/simplify
 
 import ./hop { Hop }
-import ./step { AnyDay, MonthOffset, Period, Step, agree, exact_follow }
+import ./step { AnyDay, DayOffset, MonthOffset, Period, Step, agree, calendar_of, exact_follow }
 
 const longest_run = 3
 
@@ -42,7 +42,7 @@ fn shorter_ending(steps: [Step]) -> (Int, List<Step>)? {
   for size in 1..=min(longest_run, steps.size) {
     from = steps.size - size
     run = steps[from..]
-    shorter = as_one_hop(run) else by_months(run) else continue
+    shorter = as_one_hop(run) else by_months(run) else by_working_days(run) else continue
     if shorter.size < size { return (from, shorter) }
   }
 
@@ -132,4 +132,26 @@ fn stays_within(first: Step, months: Int, last: Step) -> Bool {
 
 fn period_of(step: Step) -> Period? {
   if step is :start_of(period) | :end_of(period) { period } else { none }
+}
+
+// Makes one step of two whose calendars have the same working days. Counts in opposite directions
+// can't simply be added, since a working day after a Saturday and one back is the Friday.
+fn by_working_days(run: [Step]) -> List<Step>? {
+  claim never panics
+  claim terminates
+  claim if result is some(steps) { agree(steps, run) }
+
+  [first, last] = run else return none
+  workdays = try calendar_of(first)
+  if not workdays.has_same_days(try calendar_of(last)) { return none }
+
+  match run {
+    [:working_days(one, _), :working_days(other, _)] if one.sign() == other.sign() => {
+      [:working_days(try DayOffset.of(one + other), workdays)]
+    }
+
+    // The date is already a working day.
+    [_, :working_days(0, _) | :following(_) | :preceding(_) | :modified_following(_)] => [first]
+    else => none
+  }
 }

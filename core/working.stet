@@ -41,6 +41,10 @@ pub fn WorkingCalendar.name(self) -> Str { @contents.name }
 // Whether any of its holidays closes a day that the weekend leaves open.
 internal fn WorkingCalendar.has_holidays(self) -> Bool { not @contents.holidays.is_empty() }
 
+internal fn WorkingCalendar.has_same_days(self, other: WorkingCalendar) -> Bool {
+  @contents.week == other.contents.week and @contents.holidays == other.contents.holidays
+}
+
 // Whether the date is neither on the weekend nor a holiday.
 pub fn WorkingCalendar.is_working_day(self, date: Date) -> Bool {
   day = date.day_number()

@@ -1,6 +1,6 @@
 import daterules { Period, Rule, Step }
 import time { Date }
-import ./helpers { SmallSteps, date, rule_of }
+import ./helpers { SmallSteps, Trial, cairo, closed_on, date, london, plain, rule_of }
 import ./model
 
 fn simplified(steps: List<Step>) -> List<Step> { copy Rule(steps).simplified().steps() }
@@ -75,4 +75,56 @@ test "simplifying again changes nothing" (steps: List<Step>) {
 test "day offsets and weekday moves come down to two steps" (steps: SmallSteps) {
   hops = rule_of(steps).steps().filter(step => step is not :months(_) | :start_of(_) | :end_of(_))
   expect simplified(hops).size <= 2
+}
+
+test "counts in one direction are added, and the move after them is dropped" {
+  steps: List<Step> = [
+    :working_days(2, london()),
+    :working_days(3, london()),
+    :modified_following(london()),
+  ]
+
+  expect "{Rule(steps).simplified()}" == "5 working days later (London)"
+  expect simplified([:working_days(-1, london()), :working_days(-3_652_423, london())])
+    == [:working_days(-3_652_424, london())]
+}
+
+test "a move to a working day is dropped after any working-day step" {
+  moves: List<Step> = [
+    :following(london()),
+    :preceding(london()),
+    :modified_following(london()),
+    :working_days(0, london()),
+  ]
+
+  first = each(moves + [:working_days(2, london()), :working_days(-2, london())])
+  expect simplified([first, each(moves)]) == [first]
+}
+
+test "calendars with the same working days are one, under the earlier name" {
+  other = closed_on("Other", ["2027-01-09"])
+  expect simplified([:working_days(1, plain()), :working_days(1, other), :preceding(other)])
+    == [:working_days(2, plain())]
+}
+
+test "working-day steps that only look as if they'd merge are kept" {
+  steps: List<Step> = each(
+    [:working_days(1, london()), :working_days(-1, london())],
+    [:working_days(0, london()), :working_days(1, london())],
+    [:following(london()), :working_days(1, london())],
+    [:working_days(3_652_424, london()), :working_days(1, london())],
+    [:working_days(1, london()), :working_days(1, plain())],
+    [:following(cairo()), :following(plain())],
+    [:following(closed_on("London", [])), :following(london())],
+    [:following(london()), :days(1), :following(london())],
+  )
+
+  expect simplified(steps) == steps
+}
+
+test "the model gives the same dates among holidays after simplifying" (trial: Trial) {
+  rule = trial.rule()
+  shorter = rule.simplified()
+  expect trial.starts().all(start => model.apply(shorter, start) == model.apply(rule, start))
+  expect shorter.simplified().steps() == shorter.steps()
 }
