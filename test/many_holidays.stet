@@ -1,0 +1,59 @@
+// Times the calls that try every date, with 1,000 holidays and the largest counts, and runs the
+// others on a very long rule with the same calendar.
+import daterules { Rule, Step, Weekday, WorkingCalendar }
+import tasks
+import time { Date }
+
+data Wrong { what: Text }
+
+fn verify(what: Str, holds: Bool) {
+  if not holds { fail Wrong { what } }
+}
+
+// This goes by CPU time, since other scripts run beside this one.
+fn verify_in_time(what: Str, holds: concurrent fn() -> Bool) {
+  verify(what, tasks.isolated(limits: tasks.Limits { cpu: :total(10s) }, holds))
+}
+
+// The holidays are Mondays, about ten years apart.
+fn calendar(name: Str, weekend: [Weekday]) -> WorkingCalendar {
+  first = Date { year: 0, month: 1, day: 3 }
+  holidays = List.filled_by(1000, at => first.plus_days(at * 3654) else panic("that's a date"))
+  WorkingCalendar.of(name, weekend, holidays) else panic("Monday is open")
+}
+
+// Whatever the count, this ends on the last working day on or before its start.
+fn there_and_back(count: Int, workdays: WorkingCalendar) -> Rule {
+  Rule([
+    :working_days(count, workdays),
+    :working_days(-count, workdays),
+    :modified_following(workdays),
+  ])
+}
+
+// These are the slowest steps, since each has to find a month.
+fn by_months(workdays: WorkingCalendar) -> Rule {
+  Rule([:modified_following(workdays), :months(1), :modified_following(workdays)])
+}
+
+fn main() {
+  usual = calendar("Usual", [:saturday, :sunday])
+  mondays = calendar("Mondays", Weekday.all[1..])
+
+  for (workdays, longest_gap) in [(usual, 3), (mondays, 13)] {
+    far = there_and_back(3_652_424, workdays)
+    verify_in_time("delays", () => far.delays()?.shortest.days == -longest_gap)
+    verify_in_time("is_same_as", () => far.is_same_as(there_and_back(1, workdays)))
+  }
+
+  // The names differ, so the rules aren't seen to be the same by their spelling.
+  renamed = calendar("Renamed", Weekday.all[1..])
+  verify_in_time("months", () => by_months(mondays).is_same_as(by_months(renamed)))
+
+  friday = Date { year: 2027, month: 1, day: 8 }
+  million = Rule(List.filled(1_000_000, Step.working_days(1, usual)))
+  target = Rule([:working_days(1_000_000, usual)]).apply(friday) else panic("that's a date")
+  verify("apply", million.apply(friday) == target)
+  verify("starts_for", million.starts_for(target).first() == friday)
+  verify("simplified", million.simplified().steps() == [:working_days(1_000_000, usual)])
+}
