@@ -5,7 +5,7 @@ must be proved
 
 import time { Date }
 import ./core/calendar
-import ./core/step
+import ./core/step { has_holidays }
 import ./daterules { DayOffset, MonthOffset, Period, Rule, Step, Weekday }
 
 // The first laws say what each step does in the time package's terms, so that they share nothing
@@ -189,9 +189,10 @@ pub proof fn a_part_of_a_chain_can_be_simplified(
 }
 
 // The laws above stop where a step leaves the calendar. This one says that it's the same calendar
-// out there: a rule gives the same date if it's applied whole 400-year cycles away.
+// out there: a rule without holidays gives the same date if it's applied whole 400-year cycles
+// away.
 pub proof fn steps_do_the_same_in_every_cycle(rule: Rule, cycles: Int, start: Date) {
-  require -24 <= cycles <= 24
+  require -24 <= cycles <= 24 and not has_holidays(rule.steps())
 
   spec days = cycles * 146_097
   claim Rule([:days(days)]).then(rule).then(Rule([:days(-days)])).apply(start) == rule.apply(start)
@@ -203,7 +204,7 @@ pub proof fn steps_do_the_same_in_every_cycle(rule: Rule, cycles: Int, start: Da
 }
 
 // Comparing only sees the results that are Dates. That's enough for one rule to stand in for
-// another in any chain, if it moves no date by more than 9,600 years.
+// another in any chain, if neither has holidays and it moves no date by more than 9,600 years.
 pub proof fn the_same_rules_stay_the_same_in_a_chain(
   one: Rule,
   other: Rule,
@@ -212,6 +213,7 @@ pub proof fn the_same_rules_stay_the_same_in_a_chain(
   start: Date,
 ) {
   require one.is_same_as(other) and stays_within_9600_years(one)
+  require not has_holidays(one.steps()) and not has_holidays(other.steps())
 
   claim earlier.then(one).then(later).apply(start) == earlier.then(other).then(later).apply(start)
 
@@ -230,6 +232,7 @@ spec fn stays_within_9600_years(rule: Rule) -> Bool {
 
 proof fn agree_off_the_calendar(one: Rule, other: Rule, day: Int) {
   require one.is_same_as(other) and stays_within_9600_years(one)
+  require not has_holidays(one.steps()) and not has_holidays(other.steps())
 
   claim step.exact_follow(one.steps(), day) == step.exact_follow(other.steps(), day)
 

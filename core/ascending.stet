@@ -2,6 +2,13 @@
 
 // Returns how many of the numbers are less than the limit.
 pub fn count_below(numbers: [Int], limit: i128) -> Int {
+  proved require never_falls(numbers)
+
+  claim never panics
+  claim terminates
+  claim result == exact_below(numbers, limit)
+
+  proof lower_ones_come_first(numbers, limit)
   if numbers.is_empty() or limit <= numbers[0] { return 0 }
   if limit > numbers[numbers.size - 1] { return numbers.size }
 
@@ -13,5 +20,44 @@ pub fn count_below(numbers: [Int], limit: i128) -> Int {
 pub spec fn exact_below(numbers: [Int], limit: Int) -> Int {
   opaque
 
+  claim 0 <= result <= numbers.size
+
   numbers.count(number => number < limit)
+}
+
+pub spec fn never_falls(numbers: [Int]) -> Bool {
+  every j in 0..numbers.size {
+    every i in 0..j { numbers[i] <= numbers[j] }
+  }
+}
+
+pub spec fn rises(numbers: [Int]) -> Bool {
+  every j in 0..numbers.size {
+    every i in 0..j { numbers[i] < numbers[j] }
+  }
+}
+
+pub proof fn lower_ones_come_first(numbers: [Int], limit: Int) {
+  require never_falls(numbers)
+
+  claim every i in 0..numbers.size { (numbers[i] < limit) == (i < exact_below(numbers, limit)) }
+
+  if numbers.size > 0 { lower_ones_come_first(numbers[..numbers.size - 1], limit) }
+}
+
+pub proof fn each_is_counted_once(numbers: [Int], limit: Int) {
+  require rises(numbers)
+
+  claim exact_below(numbers, limit + 1) == exact_below(numbers, limit) + Int(numbers.has(limit))
+
+  if numbers.size > 0 { each_is_counted_once(numbers[..numbers.size - 1], limit) }
+}
+
+pub proof fn rises_by_at_least_one(numbers: [Int], i: Int, j: Int) {
+  require rises(numbers) and 0 <= i <= j < numbers.size
+
+  claim numbers[j] - numbers[i] >= j - i
+  decreases j - i
+
+  if i < j { rises_by_at_least_one(numbers, i, j - 1) }
 }

@@ -15,6 +15,7 @@ pub const cycle_months = 4800
 // The range of a time.Date, from 0000-01-01 to 9999-12-31.
 pub const first_day = -719_528
 pub const last_day = 2_932_896
+pub const date_count = last_day - first_day + 1
 
 // The days and months that one step can reach from a Date. They're the 10,000 years of a Date, as
 // many again on each side, and a cycle to spare.

@@ -4,7 +4,7 @@
 
 import time { Date, DayNumber }
 import ./calendar { cycle_days, first_day, last_day }
-import ./step { DayOffset, Step, exact_follow, follow }
+import ./step { DayOffset, Step, exact_follow, follow, has_holidays }
 
 // January 1, 2000. Any cycle would do, and this one gives examples that look familiar.
 pub const cycle_start = 10_957
@@ -18,6 +18,8 @@ pub data Delays { shortest: Delay, longest: Delay }
 
 // Returns none if the steps take every date off the calendar.
 pub fn delays(steps: [Step]) -> Delays? {
+  proved require not has_holidays(steps)
+
   claim never panics
   claim terminates
   claim if result is some(found) {
@@ -58,6 +60,8 @@ pub fn widened(found: Delays?, delay: Delay) -> Delays {
 
 // Returns the delay of the dates that a day stands for, or none if none of them has a result.
 fn delay_on(steps: [Step], day: CycleDay) -> Delay? {
+  proved require not has_holidays(steps)
+
   claim never panics
   claim terminates
   claim if result is some(delay) { occurs(steps, delay) }
@@ -74,6 +78,8 @@ fn delay_on(steps: [Step], day: CycleDay) -> Delay? {
 
 // Returns a date for which two lists of steps give different results, if there is one.
 pub fn find_difference(left: [Step], right: [Step]) -> Date? {
+  proved require not has_holidays(left) and not has_holidays(right)
+
   claim never panics
   claim terminates
   claim if result is some(start) { differ(left, right, start) }
@@ -94,6 +100,8 @@ pub fn find_difference(left: [Step], right: [Step]) -> Date? {
 }
 
 fn difference_on(left: [Step], right: [Step], day: CycleDay) -> Date? {
+  proved require not has_holidays(left) and not has_holidays(right)
+
   claim never panics
   claim terminates
   claim if result is some(start) { differ(left, right, start) }
@@ -112,6 +120,8 @@ fn difference_on(left: [Step], right: [Step], day: CycleDay) -> Date? {
 }
 
 fn days_moved(steps: [Step], day: CycleDay) -> i128 {
+  proved require not has_holidays(steps)
+
   claim never panics
   claim terminates
   claim every start: Date {
@@ -149,11 +159,11 @@ fn date_with_room(day: CycleDay, days: i128) -> Date? {
 
 // The claims above are written in terms of these definitions.
 
-spec fn exact_delay(steps: [Step], start: Date) -> Int {
+pub spec fn exact_delay(steps: [Step], start: Date) -> Int {
   exact_follow(steps, time.epoch_day(start)) - time.epoch_day(start)
 }
 
-spec fn has_result(steps: [Step], start: Date) -> Bool {
+pub spec fn has_result(steps: [Step], start: Date) -> Bool {
   has_room(start, exact_delay(steps, start))
 }
 
@@ -161,15 +171,15 @@ spec fn has_room(start: Date, days: Int) -> Bool {
   first_day <= time.epoch_day(start) + days <= last_day
 }
 
-spec fn occurs(steps: [Step], delay: Delay) -> Bool {
+pub spec fn occurs(steps: [Step], delay: Delay) -> Bool {
   has_result(steps, delay.start) and exact_delay(steps, delay.start) == delay.days
 }
 
-spec fn covers(found: Delays?, days: Int) -> Bool {
+pub spec fn covers(found: Delays?, days: Int) -> Bool {
   found is some(ends) and ends.shortest.days <= days <= ends.longest.days
 }
 
-spec fn differ(left: [Step], right: [Step], start: Date) -> Bool {
+pub spec fn differ(left: [Step], right: [Step], start: Date) -> Bool {
   exact_delay(left, start) != exact_delay(right, start)
     and (has_result(left, start) or has_result(right, start))
 }
@@ -180,6 +190,8 @@ spec fn cycle_day(date: Date) -> Int {
 }
 
 proof fn delay_repeats(steps: [Step], start: Date) {
+  require not has_holidays(steps)
+
   claim exact_delay(steps, start) == exact_follow(steps, cycle_day(start)) - cycle_day(start)
 
   cycles = (time.epoch_day(start) - cycle_start).floor_div(cycle_days)

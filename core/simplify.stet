@@ -143,15 +143,21 @@ fn by_working_days(run: [Step]) -> List<Step>? {
 
   [first, last] = run else return none
   workdays = try calendar_of(first)
-  if not workdays.has_same_days(try calendar_of(last)) { return none }
+  later = try calendar_of(last)
+  if not workdays.has_same_days(later) { return none }
 
   match run {
     [:working_days(one, _), :working_days(other, _)] if one.sign() == other.sign() => {
-      [:working_days(try DayOffset.of(one + other), workdays)]
+      total = try DayOffset.of(one + other)
+      proof counts_add(one, other, total, workdays, later)
+      [:working_days(total, workdays)]
     }
 
     // The date is already a working day.
-    [_, :working_days(0, _) | :following(_) | :preceding(_) | :modified_following(_)] => [first]
+    [_, :working_days(0, _) | :following(_) | :preceding(_) | :modified_following(_)] => {
+      proof working_day_is_kept(first, last)
+      [first]
+    }
     else => none
   }
 }

@@ -4,7 +4,7 @@ part proofs/step
 
 import time { DayNumber }
 import ./calendar { NearDay, cycle_days, exact_month_of, exact_month_start, month_of, month_start }
-import ./working { WorkingCalendar }
+import ./working { WorkingCalendar, exact_counted, exact_following, exact_preceding }
 
 // An offset can reach from any Date to any other.
 pub type DayOffset = Int where -3_652_424 <= it <= 3_652_424
@@ -78,8 +78,10 @@ pub fn calendar_of(step: Step) -> read WorkingCalendar? {
   }
 }
 
-pub fn has_holidays(steps: [Step]) -> Bool {
-  steps.any(step => calendar_of(step) is some(workdays) and workdays.has_holidays())
+pub fn has_holidays(steps: [Step]) -> Bool { steps.any(has_a_holiday) }
+
+fn has_a_holiday(step: Step) -> Bool {
+  calendar_of(step) is some(workdays) and workdays.has_holidays()
 }
 
 // January 5, 1970.
@@ -101,8 +103,8 @@ pub fn follow(steps: [Step], start: DayNumber) -> i128 {
     // The real day is this many cycles from the one that's kept.
     invariant day + cycles * cycle_days == exact_follow(steps[..at], start)
 
-    // A list has at most 2^48 steps, so the count of cycles fits.
-    invariant -51 * at <= cycles <= 51 * at
+    // This is why the count of cycles fits.
+    invariant -512 * at <= cycles <= 512 * at
 
     reached = move(step, day, cycles)
     if DayNumber.of(reached) is some(in_range) {
@@ -117,12 +119,17 @@ pub fn follow(steps: [Step], start: DayNumber) -> i128 {
   i128(cycles) * cycle_days + day
 }
 
+// A list has at most 2^48 steps, and a step moves by fewer than 512 cycles.
+type Cycles = Int where -(1 << 57) <= it <= 1 << 57
+
 // Both `day` and the result are this many cycles short of the real days.
-fn move(step: Step, day: DayNumber, cycles: Int) -> Int {
+fn move(step: Step, day: DayNumber, cycles: Cycles) -> Int {
   claim never panics
   claim terminates
   claim result + cycles * cycle_days == exact_move(step, day + cycles * cycle_days)
+  claim -400 * cycle_days <= result <= 400 * cycle_days
 
+  proof move_repeats(step, day, cycles)
   match step {
     :days(count) => day + count
     :months(count) => {
@@ -141,6 +148,7 @@ fn move(step: Step, day: DayNumber, cycles: Int) -> Int {
     :preceding(workdays) => count_from(day + 1, cycles, -1, workdays)
     :modified_following(workdays) => {
       following = count_from(day, cycles, 0, workdays)
+      proof following_is_in_month(workdays, day, cycles)
       is_in_month = following == day or following < month_start(month_of(day) + 1)
       if is_in_month { following } else { count_from(day + 1, cycles, -1, workdays) }
     }
@@ -148,7 +156,7 @@ fn move(step: Step, day: DayNumber, cycles: Int) -> Int {
 }
 
 // Holidays don't come again in the next cycle, so working days are counted from the real day.
-fn count_from(day: NearDay, cycles: Int, count: DayOffset, workdays: WorkingCalendar) -> Int {
+fn count_from(day: NearDay, cycles: Cycles, count: DayOffset, workdays: WorkingCalendar) -> Int {
   day + workdays.distance(i128(cycles) * cycle_days + day, count)
 }
 
@@ -184,12 +192,12 @@ pub spec fn exact_move(step: Step, day: Int) -> Int {
     :on_or_after(weekday) => day + 6 - days_since(weekday, day - 1)
     :previous(weekday) => day - 1 - days_since(weekday, day - 1)
     :on_or_before(weekday) => day - days_since(weekday, day)
-    :working_days(count, workdays) => workdays.exact_counted(day, count)
-    :following(workdays) => workdays.exact_following(day)
-    :preceding(workdays) => workdays.exact_preceding(day)
+    :working_days(count, workdays) => exact_counted(workdays, day, count)
+    :following(workdays) => exact_following(workdays, day)
+    :preceding(workdays) => exact_preceding(workdays, day)
     :modified_following(workdays) => {
-      following = workdays.exact_following(day)
-      if exact_month_of(following) == month { following } else { workdays.exact_preceding(day) }
+      following = exact_following(workdays, day)
+      if exact_month_of(following) == month { following } else { exact_preceding(workdays, day) }
     }
   }
 }

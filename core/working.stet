@@ -3,9 +3,12 @@
 // The working days are numbered in order, as a Workweek's open days are, but with the holidays left
 // out. So a move by any count is one addition, between two binary searches.
 
+part proofs/working
+
 import time { Date }
-import ./ascending { count_below, exact_below }
-import ./step { DayOffset, Weekday }
+import ./ascending { count_below, exact_below, never_falls, rises }
+import ./calendar { date_count }
+import ./step { AnyDay, DayOffset, Weekday }
 import ./workweek { Workweek }
 
 // Every step has a calendar of its own, so copies share their holidays.
@@ -22,18 +25,71 @@ type Contents {
   holidays: List<Int>,
   resumes: List<Int>,  // For each holiday, the number of the first working day after it.
 }
+  claim rises(@holidays) and @holidays.size <= date_count
+  claim every day in @holidays { @week.exact_is_open(day) }
+  claim never_falls(@resumes) and @resumes.size == @holidays.size
+  claim every at in 0..@holidays.size { @resumes[at] == @week.exact_number(@holidays[at]) - at }
 
 Contents is Equal
 
 // Returns none if the weekend has all seven days. Order and repeats don't matter, and the name is
 // only for printing.
 pub fn WorkingCalendar.of(name: Str, weekend: [Weekday], holidays: [Date]) -> WorkingCalendar? {
+  claim never panics
+  claim terminates
+  claim (result is none) == every weekday in Weekday.all { weekend.has(weekday) }
+  claim if result is some(workdays) {
+    every date: Date {
+      exact_is_working(workdays, time.epoch_day(date))
+        == not (weekend.has(Weekday.all[date.weekday() - 1]) or holidays.has(date))
+    }
+  }
+
   week = try Workweek.of(weekend)
-  var days = holidays.map(date => Int(date.day_number())).filter(day => week.is_open(day))
+  days = closed_days(week, holidays)
+  resumes = List.filled_by(days.size, at => Int(week.number_from(days[at])) - at)
+  prove every j in 0..days.size {
+    every i in 0..j { resumes[i] <= resumes[j] }
+  } by {
+    resumes_are_in_order(week, days, i, j)
+  }
+
+  WorkingCalendar { contents: Frozen.of(Contents { name, week, holidays: days, resumes }) }
+}
+
+// Lists the open days that the holidays close, in order and once each.
+fn closed_days(week: Workweek, holidays: [Date]) -> List<Int> {
+  claim never panics
+  claim terminates
+  claim rises(result) and result.size <= date_count
+  claim every day in result {
+    calendar.first_day <= day <= calendar.last_day and week.exact_is_open(day)
+  }
+
+  claim every date: Date {
+    result.has(time.epoch_day(date))
+      == (holidays.has(date) and week.exact_is_open(time.epoch_day(date)))
+  }
+
+  var days = List<Int>()
+  for at, holiday in holidays {
+    invariant days.size <= at
+    invariant every day in days {
+      calendar.first_day <= day <= calendar.last_day and week.exact_is_open(day)
+    }
+
+    invariant every date: Date {
+      days.has(time.epoch_day(date))
+        == (holidays[..at].has(date) and week.exact_is_open(time.epoch_day(date)))
+    }
+
+    if week.is_open(holiday.day_number()) { days.push(holiday.day_number()) }
+  }
+
   days.sort()
   days.dedup()
-  resumes = List.filled_by(days.size, at => Int(week.number_from(days[at])) - at)
-  WorkingCalendar { contents: Frozen.of(Contents { name, week, holidays: days, resumes }) }
+  proof if days.size > 0 { ascending.rises_by_at_least_one(days, 0, days.size - 1) }
+  days
 }
 
 pub fn WorkingCalendar.name(self) -> Str { @contents.name }
@@ -42,12 +98,30 @@ pub fn WorkingCalendar.name(self) -> Str { @contents.name }
 internal fn WorkingCalendar.has_holidays(self) -> Bool { not @contents.holidays.is_empty() }
 
 internal fn WorkingCalendar.has_same_days(self, other: WorkingCalendar) -> Bool {
+  claim never panics
+  claim terminates
+  claim if result {
+    every day: AnyDay {
+      exact_number(self, day.number) == exact_number(other, day.number)
+        and exact_day(self, day.number) == exact_day(other, day.number)
+    }
+  }
+
+  prove if @contents.week == other.contents.week and @contents.holidays == other.contents.holidays {
+    @contents.resumes == other.contents.resumes
+  }
+
   @contents.week == other.contents.week and @contents.holidays == other.contents.holidays
 }
 
 // Whether the date is neither on the weekend nor a holiday.
 pub fn WorkingCalendar.is_working_day(self, date: Date) -> Bool {
+  claim never panics
+  claim terminates
+  claim result == exact_is_working(self, time.epoch_day(date))
+
   day = date.day_number()
+  proof ascending.lower_ones_come_first(@contents.holidays, day)
   holidays = @contents.holidays
   @contents.week.is_open(day) and holidays.get(count_below(holidays, day)) != day
 }
@@ -55,44 +129,72 @@ pub fn WorkingCalendar.is_working_day(self, date: Date) -> Bool {
 // Returns how many days later it is after `count` working days, not counting the day itself. A
 // count of zero goes to the first working day on or after it.
 internal fn WorkingCalendar.distance(self, day: i128, count: DayOffset) -> Int {
+  proved require -(1 << 80) <= day <= 1 << 80
+
+  claim never panics
+  claim terminates
+  claim day + result == exact_counted(self, day, count)
+  claim -15 * date_count <= result <= 15 * date_count
+
   number = if count > 0 { @number_from(day + 1) + count - 1 } else { @number_from(day) + count }
+  proof each_working_day_counts(self, day)
+  proof a_move_has_a_limit(self, number, day)
   Int(@day_numbered(number) - day)
 }
 
 // Returns the number of the first working day on or after this one.
 fn WorkingCalendar.number_from(self, day: i128) -> i128 {
+  proved require -(1 << 90) <= day <= 1 << 90
+
+  claim never panics
+  claim terminates
+  claim result == exact_number(self, day)
+  claim -(1 << 91) <= result <= 1 << 91
+
   @contents.week.number_from(day) - count_below(@contents.holidays, day)
 }
 
 // Returns the working day that has this number.
 fn WorkingCalendar.day_numbered(self, number: i128) -> i128 {
+  proved require -(1 << 92) <= number <= 1 << 92
+
+  claim never panics
+  claim terminates
+  claim result == exact_day(self, number)
+
   @contents.week.day_numbered(number + count_below(@contents.resumes, number + 1))
 }
 
 // Claims use the exact_ functions, whose numbers can't overflow.
 
-internal spec fn WorkingCalendar.exact_counted(self, day: Int, count: Int) -> Int {
-  @exact_day(
-    if count > 0 { @exact_number(day + 1) + count - 1 } else { @exact_number(day) + count }
-  )
+pub spec fn exact_is_working(workdays: WorkingCalendar, day: Int) -> Bool {
+  workdays.contents.week.exact_is_open(day) and not workdays.contents.holidays.has(day)
 }
 
-internal spec fn WorkingCalendar.exact_following(self, day: Int) -> Int {
-  @exact_day(@exact_number(day))
+pub spec fn exact_counted(workdays: WorkingCalendar, day: Int, count: Int) -> Int {
+  if count > 0 {
+    return exact_day(workdays, exact_number(workdays, day + 1) + count - 1)
+  }
+
+  exact_day(workdays, exact_number(workdays, day) + count)
 }
 
-internal spec fn WorkingCalendar.exact_preceding(self, day: Int) -> Int {
-  @exact_day(@exact_number(day + 1) - 1)
+pub spec fn exact_following(workdays: WorkingCalendar, day: Int) -> Int {
+  exact_day(workdays, exact_number(workdays, day))
 }
 
-internal spec fn WorkingCalendar.exact_number(self, day: Int) -> Int {
+pub spec fn exact_preceding(workdays: WorkingCalendar, day: Int) -> Int {
+  exact_day(workdays, exact_number(workdays, day + 1) - 1)
+}
+
+pub spec fn exact_number(workdays: WorkingCalendar, day: Int) -> Int {
   opaque
 
-  @contents.week.exact_number(day) - exact_below(@contents.holidays, day)
+  workdays.contents.week.exact_number(day) - exact_below(workdays.contents.holidays, day)
 }
 
-internal spec fn WorkingCalendar.exact_day(self, number: Int) -> Int {
+pub spec fn exact_day(workdays: WorkingCalendar, number: Int) -> Int {
   opaque
 
-  @contents.week.exact_day(number + exact_below(@contents.resumes, number + 1))
+  workdays.contents.week.exact_day(number + exact_below(workdays.contents.resumes, number + 1))
 }

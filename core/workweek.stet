@@ -2,44 +2,80 @@
 //
 // The open days are numbered in order, from 0 for the first one on or after `a_monday`.
 
-import ./ascending { count_below, exact_below }
+part proofs/workweek
+
+import time { DayNumber }
+import ./ascending { count_below, exact_below, rises }
 import ./step { Weekday, a_monday }
 
 // Each open weekday is kept as its number of days after Monday.
 pub type Workweek { days: List<Int> }
   claim 1 <= @days.size <= 7
   claim every day in @days { 0 <= day < 7 }
-  claim every j in 0..@days.size {
-    every i in 0..j { @days[i] < @days[j] }
-  }
+  claim rises(@days)
 
 Workweek is Equal
 
 // Returns none if the weekend is the whole week.
 pub fn Workweek.of(weekend: [Weekday]) -> Workweek? {
+  claim never panics
+  claim terminates
+  claim (result is none) == every weekday in Weekday.all { weekend.has(weekday) }
+  claim if result is some(week) {
+    every day: Int {
+      week.exact_is_open(day) == not weekend.has(Weekday.all[(day - a_monday).floor_mod(7)])
+    }
+  }
+
   var days = List<Int>()
   for day in 0..7 {
+    invariant days.size <= day and rises(days) and every open in days { 0 <= open < day }
+    invariant every earlier in 0..day { days.has(earlier) == not weekend.has(Weekday.all[earlier]) }
+
     if not weekend.has(Weekday.all[day]) { days.push(day) }
   }
 
   if days.is_empty() { none } else { Workweek { days } }
 }
 
-pub fn Workweek.is_open(self, day: Int) -> Bool { @days.has((day - a_monday).floor_mod(7)) }
+pub fn Workweek.is_open(self, day: DayNumber) -> Bool {
+  claim never panics
+  claim terminates
+  claim result == @exact_is_open(day)
+
+  @days.has((day - a_monday).floor_mod(7))
+}
 
 // Returns the number of the first open day on or after this one.
 pub fn Workweek.number_from(self, day: i128) -> i128 {
+  proved require -(1 << 90) <= day <= 1 << 90
+
+  claim never panics
+  claim terminates
+  claim result == @exact_number(day)
+  claim result.abs() <= day.abs() + 18
+
   weeks = (day - a_monday).floor_div(7)
   weeks * @days.size + count_below(@days, day - a_monday - weeks * 7)
 }
 
 // Returns the open day that has this number.
 pub fn Workweek.day_numbered(self, number: i128) -> i128 {
+  proved require -(1 << 100) <= number <= 1 << 100
+
+  claim never panics
+  claim terminates
+  claim result == @exact_day(number)
+
   weeks = number.floor_div(@days.size)
   a_monday + weeks * 7 + @days[Int(number - weeks * @days.size)]
 }
 
 // Claims use the exact_ functions, whose numbers can't overflow.
+
+pub spec fn Workweek.exact_is_open(self, day: Int) -> Bool {
+  @days.has((day - a_monday).floor_mod(7))
+}
 
 pub spec fn Workweek.exact_number(self, day: Int) -> Int {
   opaque

@@ -31,6 +31,13 @@ pub proof fn day_is_in_one_month(day: Int, month: Int) {
   months_are_in_order(exact_month_of(day) + 1, month)
 }
 
+pub proof fn months_follow_days(earlier: Int, later: Int) {
+  claim if earlier <= later { exact_month_of(earlier) <= exact_month_of(later) }
+
+  day_is_in_its_month(earlier)
+  day_is_in_one_month(later, exact_month_of(earlier))
+}
+
 // The endless calendar agrees with the time package on every Date.
 pub proof fn date_is_on_the_calendar(date: Date) {
   spec month = date.year * 12 + date.month - 1

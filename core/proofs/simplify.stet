@@ -1,9 +1,10 @@
-// Why each of the rewrites in `by_months` changes no date.
+// Why each of the rewrites in `by_months` and `by_working_days` changes no date.
 
 part of simplify
 
 import ../calendar { exact_month_of }
 import ../step { exact_first_month, exact_move, first_stays_first, month_reached }
+import ../working { WorkingCalendar, exact_number }
 
 proof fn inner_boundary_is_forgotten(first: Step, count: MonthOffset, last: Step) {
   require stays_within(first, count, last)
@@ -134,5 +135,53 @@ proof fn end_is_before_next_start(period: Period) {
       == exact_move(:end_of(period), day.number)
   } by {
     first_stays_first(period.months, exact_first_month(period, exact_month_of(day.number)))
+  }
+}
+
+proof fn counts_add(
+  first: DayOffset,
+  second: DayOffset,
+  total: DayOffset,
+  workdays: WorkingCalendar,
+  later: WorkingCalendar,
+) {
+  require total == first + second and first.sign() == second.sign()
+  require workdays.has_same_days(later)
+
+  claim agree(
+    [:working_days(total, workdays)],
+    [:working_days(first, workdays), :working_days(second, later)],
+  )
+
+  prove every day: AnyDay {
+    exact_move(:working_days(total, workdays), day.number) == exact_move(
+      :working_days(second, later),
+      exact_move(:working_days(first, workdays), day.number),
+    )
+  } by {
+    middle = exact_move(:working_days(first, workdays), day.number)
+    working.a_day_has_its_number(workdays, exact_number(workdays, day.number) + first)
+    working.a_day_has_its_number(workdays, exact_number(workdays, day.number + 1) + first - 1)
+    working.each_working_day_counts(workdays, middle)
+  }
+}
+
+proof fn working_day_is_kept(first: Step, last: Step) {
+  require calendar_of(first) is some(one)
+    and calendar_of(last) is some(other)
+    and one.has_same_days(other)
+  require last is :working_days(0, _) | :following(_) | :preceding(_) | :modified_following(_)
+
+  claim agree([first], [first, last])
+
+  prove every day: AnyDay {
+    exact_move(last, exact_move(first, day.number)) == exact_move(first, day.number)
+  } by {
+    middle = exact_move(first, day.number)
+    step.lands_on_a_working_day(first, day.number)
+    if calendar_of(first) is some(workdays) {
+      working.each_working_day_counts(workdays, middle)
+      working.a_number_has_one_day(workdays, exact_number(workdays, middle), middle)
+    }
   }
 }

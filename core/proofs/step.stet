@@ -42,12 +42,65 @@ proof fn move_keeps_order(step: Step, earlier: Int, later: Int) {
         exact_first_month(period, second) + period.months,
       )
     }
+    :working_days(count, workdays) => {
+      working.moves_keep_order(workdays, count, earlier, later)
+      working.moves_keep_order(workdays, count - 1, earlier + 1, later + 1)
+    }
+    :following(workdays) => working.moves_keep_order(workdays, 0, earlier, later)
+    :preceding(workdays) => working.moves_keep_order(workdays, -1, earlier + 1, later + 1)
+    :modified_following(workdays) => modified_following_keeps_order(workdays, earlier, later)
     else => {}
   }
 }
 
-// A start that's 400 years later leads to a result that's 400 years later.
+// In a run of closed days, the ones that go forward are the last ones.
+proof fn modified_following_keeps_order(workdays: WorkingCalendar, earlier: Int, later: Int) {
+  spec step = Step.modified_following(workdays)
+
+  claim if earlier <= later { exact_move(step, earlier) <= exact_move(step, later) }
+
+  if earlier <= later {
+    working.moves_keep_order(workdays, 0, earlier, later)
+    working.moves_keep_order(workdays, -1, earlier + 1, later + 1)
+    working.no_working_day_is_skipped(workdays, earlier, later)
+    working.no_working_day_is_skipped(workdays, later, later)
+    calendar.months_follow_days(earlier, later)
+    calendar.months_follow_days(later, exact_following(workdays, later))
+  }
+}
+
+// The next working day is in the same month if it comes before the next month starts.
+proof fn following_is_in_month(workdays: WorkingCalendar, day: Int, cycles: Int) {
+  spec real = day + cycles * cycle_days
+  spec following = exact_following(workdays, real)
+
+  claim (exact_month_of(following) == exact_month_of(real))
+    == (following - cycles * cycle_days < exact_month_start(exact_month_of(day) + 1))
+
+  working.no_working_day_is_skipped(workdays, real, real)
+  calendar.months_follow_days(real, following)
+  calendar.month_of_repeats(day, cycles)
+  calendar.month_start_repeats(exact_month_of(day) + 1, cycles)
+  calendar.day_is_in_one_month(following, exact_month_of(real) + 1)
+}
+
+// Every working-day step lands on the day that has some number.
+pub proof fn lands_on_a_working_day(step: Step, day: Int) {
+  claim if calendar_of(step) is some(workdays) {
+    working.exact_is_working(workdays, exact_move(step, day))
+  }
+
+  if calendar_of(step) is some(workdays) {
+    spec count = if step is :working_days(written, _) { written } else { 0 }
+    working.a_day_has_its_number(workdays, working.exact_number(workdays, day) + count)
+    working.a_day_has_its_number(workdays, working.exact_number(workdays, day + 1) + count - 1)
+  }
+}
+
+// Without holidays, a start that's 400 years later leads to a result that's 400 years later.
 pub proof fn follow_repeats(steps: [Step], day: Int, cycles: Int) {
+  require not has_holidays(steps)
+
   spec shift = cycles * calendar.cycle_days
 
   claim exact_follow(steps, day + shift) == exact_follow(steps, day) + shift
@@ -62,7 +115,9 @@ pub proof fn follow_repeats(steps: [Step], day: Int, cycles: Int) {
 proof fn move_repeats(step: Step, day: Int, cycles: Int) {
   spec shift = cycles * calendar.cycle_days
 
-  claim exact_move(step, day + shift) == exact_move(step, day) + shift
+  claim if not has_a_holiday(step) {
+    exact_move(step, day + shift) == exact_move(step, day) + shift
+  }
 
   spec month = exact_month_of(day)
   calendar.month_of_repeats(day, cycles)
@@ -76,6 +131,14 @@ proof fn move_repeats(step: Step, day: Int, cycles: Int) {
       calendar.month_start_repeats(exact_first_month(period, month) + period.months, cycles)
     }
     else => {}
+  }
+
+  if calendar_of(step) is some(workdays) and not workdays.has_holidays() {
+    spec count = if step is :working_days(written, _) { written } else { 0 }
+    spec weeks = cycles * (cycle_days / 7)
+    working.moves_repeat(workdays, count, day, weeks)
+    working.moves_repeat(workdays, count - 1, day + 1, weeks)
+    calendar.month_of_repeats(exact_following(workdays, day), cycles)
   }
 }
 

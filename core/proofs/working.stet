@@ -1,0 +1,144 @@
+part of working
+
+// These two lemmas are what makes the numbering right. The rest follow from them.
+
+pub proof fn each_working_day_counts(workdays: WorkingCalendar, day: Int) {
+  claim exact_number(workdays, day + 1)
+    == exact_number(workdays, day) + Int(exact_is_working(workdays, day))
+
+  workweek.each_open_day_counts(workdays.contents.week, day)
+  ascending.each_is_counted_once(workdays.contents.holidays, day)
+}
+
+pub proof fn a_day_has_its_number(workdays: WorkingCalendar, number: Int) {
+  spec day = exact_day(workdays, number)
+
+  claim exact_is_working(workdays, day) and exact_number(workdays, day) == number
+
+  spec week = workdays.contents.week
+  spec holidays = workdays.contents.holidays
+  spec passed = exact_below(workdays.contents.resumes, number + 1)
+  ascending.lower_ones_come_first(workdays.contents.resumes, number + 1)
+  workweek.a_day_has_its_number(week, number + passed)
+
+  // The day is after the holidays that were passed, and before the others.
+  if passed > 0 {
+    workweek.numbers_are_in_order(week, day, holidays[passed - 1])
+    prove holidays[passed - 1] < day
+  }
+
+  if passed < holidays.size {
+    workweek.numbers_are_in_order(week, holidays[passed], day)
+    prove day < holidays[passed]
+  }
+
+  ascending.lower_ones_come_first(holidays, day)
+  prove exact_below(holidays, day) == passed
+}
+
+pub proof fn numbers_are_in_order(workdays: WorkingCalendar, earlier: Int, later: Int) {
+  claim if earlier <= later {
+    exact_number(workdays, earlier) <= exact_number(workdays, later)
+  }
+
+  decreases max(later - earlier, 0)
+
+  if earlier < later {
+    numbers_are_in_order(workdays, earlier, later - 1)
+    each_working_day_counts(workdays, later - 1)
+  }
+}
+
+pub proof fn a_lower_number_is_earlier(workdays: WorkingCalendar, number: Int, day: Int) {
+  claim (exact_day(workdays, number) < day) == (number < exact_number(workdays, day))
+
+  spec numbered = exact_day(workdays, number)
+  a_day_has_its_number(workdays, number)
+  each_working_day_counts(workdays, numbered)
+  numbers_are_in_order(workdays, numbered + 1, day)
+  numbers_are_in_order(workdays, day, numbered)
+}
+
+pub proof fn a_number_has_one_day(workdays: WorkingCalendar, number: Int, day: Int) {
+  claim (exact_day(workdays, number) == day)
+    == (exact_is_working(workdays, day) and exact_number(workdays, day) == number)
+
+  each_working_day_counts(workdays, day)
+  a_lower_number_is_earlier(workdays, number, day)
+  a_lower_number_is_earlier(workdays, number, day + 1)
+}
+
+// Each move goes to a day that's a fixed count from the start's number.
+pub proof fn moves_keep_order(workdays: WorkingCalendar, count: Int, earlier: Int, later: Int) {
+  claim if earlier <= later {
+    exact_day(workdays, exact_number(workdays, earlier) + count)
+      <= exact_day(workdays, exact_number(workdays, later) + count)
+  }
+
+  spec number = exact_number(workdays, later) + count
+  numbers_are_in_order(workdays, earlier, later)
+  a_day_has_its_number(workdays, exact_number(workdays, earlier) + count)
+  a_lower_number_is_earlier(
+    workdays,
+    number,
+    exact_day(workdays, exact_number(workdays, earlier) + count),
+  )
+}
+
+pub proof fn no_working_day_is_skipped(workdays: WorkingCalendar, earlier: Int, later: Int) {
+  require earlier <= later
+
+  claim exact_preceding(workdays, earlier) <= earlier <= exact_following(workdays, earlier)
+  claim exact_following(workdays, earlier) <= exact_preceding(workdays, later)
+    or exact_following(workdays, earlier) == exact_following(workdays, later)
+
+  spec number = exact_number(workdays, earlier)
+  a_lower_number_is_earlier(workdays, number, earlier)
+  a_lower_number_is_earlier(workdays, exact_number(workdays, earlier + 1) - 1, earlier + 1)
+  numbers_are_in_order(workdays, earlier, later)
+  each_working_day_counts(workdays, later)
+  a_day_has_its_number(workdays, number)
+  a_lower_number_is_earlier(
+    workdays,
+    exact_number(workdays, later + 1) - 1,
+    exact_day(workdays, number),
+  )
+}
+
+pub proof fn moves_repeat(workdays: WorkingCalendar, count: Int, day: Int, weeks: Int) {
+  require not workdays.has_holidays()
+
+  claim exact_day(workdays, exact_number(workdays, day + weeks * 7) + count)
+    == exact_day(workdays, exact_number(workdays, day) + count) + weeks * 7
+
+  spec week = workdays.contents.week
+  workweek.numbers_repeat(week, day, weeks)
+  workweek.days_repeat(week, week.exact_number(day) + count, weeks)
+}
+
+// A working day takes at most a week, and so does each holiday.
+proof fn a_move_has_a_limit(workdays: WorkingCalendar, number: Int, day: Int) {
+  spec count = (number - exact_number(workdays, day)).abs()
+
+  claim (exact_day(workdays, number) - day).abs() < 7 * (count + date_count + 1)
+
+  spec reached = exact_day(workdays, number)
+  a_day_has_its_number(workdays, number)
+  workweek.every_week_has_an_open_day(workdays.contents.week, day, reached)
+  workweek.every_week_has_an_open_day(workdays.contents.week, reached, day)
+}
+
+// There are no more holidays between two others than open days.
+proof fn resumes_are_in_order(week: Workweek, holidays: [Int], i: Int, j: Int) {
+  require rises(holidays) and 0 <= i <= j < holidays.size
+  require every day in holidays { week.exact_is_open(day) }
+
+  claim week.exact_number(holidays[i]) - i <= week.exact_number(holidays[j]) - j
+  decreases j - i
+
+  if i < j {
+    resumes_are_in_order(week, holidays, i, j - 1)
+    workweek.each_open_day_counts(week, holidays[j - 1])
+    workweek.numbers_are_in_order(week, holidays[j - 1] + 1, holidays[j])
+  }
+}
