@@ -6,7 +6,8 @@ must be proved
 import time { Date }
 import ./core/calendar
 import ./core/step { has_holidays }
-import ./daterules { DayOffset, MonthOffset, Period, Rule, Step, Weekday }
+import ./core/working { exact_number }
+import ./daterules { DayOffset, MonthOffset, Period, Rule, Step, Weekday, WorkingCalendar }
 
 // The first laws say what each step does in the time package's terms, so that they share nothing
 // with the definitions that the other claims are written in.
@@ -133,6 +134,165 @@ proof fn one_step_gave(only: Step, start: Date, end: Date) {
   claim if Rule([only]).apply(start) == end { reached == time.epoch_day(end) }
 }
 
+pub proof fn only_a_weekend_of_seven_days_is_refused(
+  name: Str,
+  weekend: [Weekday],
+  holidays: [Date],
+) {
+  claim (WorkingCalendar.of(name, weekend, holidays) is none)
+    == every weekday: Weekday { weekend.has(weekday) }
+}
+
+pub proof fn a_working_day_is_neither_weekend_nor_holiday(
+  name: Str,
+  weekend: [Weekday],
+  holidays: [Date],
+  date: Date,
+) {
+  spec is_on_weekend = any weekday in weekend { number_of(weekday) == date.weekday() }
+
+  claim if WorkingCalendar.of(name, weekend, holidays) is some(workdays) {
+    workdays.is_working_day(date) == not (is_on_weekend or holidays.has(date))
+  }
+}
+
+// This holds wherever the steps before it went, on the calendar or off it.
+pub proof fn a_working_day_step_lands_on_one(
+  earlier: Rule,
+  count: DayOffset,
+  workdays: WorkingCalendar,
+  last: Step,
+  start: Date,
+) {
+  require last == :working_days(count, workdays)
+    or last == :following(workdays)
+    or last == :preceding(workdays)
+    or last == :modified_following(workdays)
+
+  claim if earlier.then(Rule([last])).apply(start) is some(end) { workdays.is_working_day(end) }
+
+  spec middle = step.exact_follow(earlier.steps(), time.epoch_day(start))
+  step.lands_on_a_working_day(last, middle)
+  time.date_round_trip_from_day(step.exact_move(last, middle))
+}
+
+// Counts the working days from one day number up to another, which is left out.
+spec fn working_days_in(workdays: WorkingCalendar, from: Int, to: Int) -> Int {
+  decreases max(to - from, 0)
+
+  if to <= from { return 0 }
+  working_days_in(workdays, from, to - 1)
+    + Int(workdays.is_working_day(time.date_of_epoch_day(to - 1)))
+}
+
+// This law and the next two say both that the step gives such a date, and that it gives no other.
+pub proof fn a_count_passes_that_many_working_days(
+  count: DayOffset,
+  workdays: WorkingCalendar,
+  start: Date,
+  end: Date,
+) {
+  spec from = time.epoch_day(start)
+  spec to = time.epoch_day(end)
+  spec is_result = Rule([:working_days(count, workdays)]).apply(start) == end
+
+  claim if count > 0 {
+    is_result
+      == (workdays.is_working_day(end) and working_days_in(workdays, from + 1, to + 1) == count)
+  }
+
+  claim if count < 0 {
+    is_result == (workdays.is_working_day(end) and working_days_in(workdays, to, from) == -count)
+  }
+
+  one_step_reaches(:working_days(count, workdays), start, end)
+  working.each_working_day_counts(workdays, to)
+  working.a_number_has_one_day(workdays, exact_number(workdays, from + 1) + count - 1, to)
+  working.a_number_has_one_day(workdays, exact_number(workdays, from) + count, to)
+  numbers_count_working_days(workdays, from + 1, to + 1)
+  numbers_count_working_days(workdays, to, from)
+}
+
+pub proof fn following_finds_the_first_working_day(
+  workdays: WorkingCalendar,
+  start: Date,
+  end: Date,
+) {
+  spec from = time.epoch_day(start)
+  spec to = time.epoch_day(end)
+
+  claim (Rule([:following(workdays)]).apply(start) == end)
+    == (workdays.is_working_day(end) and from <= to and working_days_in(workdays, from, to) == 0)
+  claim Rule([:working_days(0, workdays)]).apply(start) == Rule([:following(workdays)]).apply(start)
+
+  one_step_reaches(:following(workdays), start, end)
+  working.no_working_day_is_skipped(workdays, from, from)
+  working.a_number_has_one_day(workdays, exact_number(workdays, from), to)
+  working.numbers_are_in_order(workdays, from, to)
+  numbers_count_working_days(workdays, from, to)
+}
+
+pub proof fn preceding_finds_the_last_working_day(
+  workdays: WorkingCalendar,
+  start: Date,
+  end: Date,
+) {
+  spec from = time.epoch_day(start)
+  spec to = time.epoch_day(end)
+
+  claim (Rule([:preceding(workdays)]).apply(start) == end)
+    == (workdays.is_working_day(end)
+      and to <= from
+      and working_days_in(workdays, to + 1, from + 1) == 0)
+
+  one_step_reaches(:preceding(workdays), start, end)
+  working.each_working_day_counts(workdays, to)
+  working.no_working_day_is_skipped(workdays, from, from)
+  working.a_number_has_one_day(workdays, exact_number(workdays, from + 1) - 1, to)
+  working.numbers_are_in_order(workdays, to + 1, from + 1)
+  numbers_count_working_days(workdays, to + 1, from + 1)
+}
+
+pub proof fn modified_following_turns_back_at_month_end(workdays: WorkingCalendar, start: Date) {
+  spec following = Rule([:following(workdays)]).apply(start)
+  spec stays = following is some(end) and end.year == start.year and end.month == start.month
+
+  claim Rule([:modified_following(workdays)]).apply(start)
+    == if stays { following } else { Rule([:preceding(workdays)]).apply(start) }
+
+  spec reached = working.exact_following(workdays, time.epoch_day(start))
+  calendar.date_is_on_the_calendar(start)
+  calendar.date_is_on_the_calendar(time.date_of_epoch_day(reached))
+  calendar.dates_fill_whole_months(reached)
+  time.date_round_trip_from_day(reached)
+}
+
+proof fn one_step_reaches(only: Step, start: Date, end: Date) {
+  claim (Rule([only]).apply(start) == end)
+    == (step.exact_move(only, time.epoch_day(start)) == time.epoch_day(end))
+
+  one_step_gave(only, start, end)
+  if step.exact_move(only, time.epoch_day(start)) == time.epoch_day(end) {
+    one_step_gives(only, start, end)
+  }
+}
+
+proof fn numbers_count_working_days(workdays: WorkingCalendar, from: Int, to: Int) {
+  require calendar.first_day <= from and to <= calendar.last_day + 1
+
+  claim working_days_in(workdays, from, to)
+    == max(exact_number(workdays, to) - exact_number(workdays, from), 0)
+  decreases max(to - from, 0)
+
+  working.numbers_are_in_order(workdays, to, from)
+  if from < to {
+    numbers_count_working_days(workdays, from, to - 1)
+    working.numbers_are_in_order(workdays, from, to - 1)
+    working.each_working_day_counts(workdays, to - 1)
+    time.date_round_trip_from_day(to - 1)
+  }
+}
+
 pub proof fn a_rule_keeps_its_steps(first: List<Step>, second: List<Step>) {
   claim Rule(first).steps() == first
   claim Rule(first).then(Rule(second)).steps() == first + second
@@ -221,6 +381,25 @@ pub proof fn the_same_rules_stay_the_same_in_a_chain(
   agree_off_the_calendar(one, other, step.exact_follow(earlier.steps(), day))
   step.follow_in_turn(earlier.steps() + one.steps(), later.steps(), day)
   step.follow_in_turn(earlier.steps() + other.steps(), later.steps(), day)
+}
+
+// With holidays, that takes a chain that has a date before the rule and after it.
+pub proof fn the_same_rules_stay_the_same_on_the_calendar(
+  one: Rule,
+  other: Rule,
+  earlier: Rule,
+  later: Rule,
+  start: Date,
+) {
+  require one.is_same_as(other)
+  require earlier.apply(start) is some(middle) and one.apply(middle) is not none
+
+  claim earlier.then(one).then(later).apply(start) == earlier.then(other).then(later).apply(start)
+
+  a_chain_is_its_parts_in_turn(earlier, one, start)
+  a_chain_is_its_parts_in_turn(earlier, other, start)
+  a_chain_is_its_parts_in_turn(earlier.then(one), later, start)
+  a_chain_is_its_parts_in_turn(earlier.then(other), later, start)
 }
 
 spec fn stays_within_9600_years(rule: Rule) -> Bool {

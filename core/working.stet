@@ -45,6 +45,8 @@ pub fn WorkingCalendar.of(name: Str, weekend: [Weekday], holidays: [Date]) -> Wo
     }
   }
 
+  claim if result is some(workdays) and holidays.is_empty() { not workdays.has_holidays() }
+
   week = try Workweek.of(weekend)
   days = closed_days(week, holidays)
   resumes = List.filled_by(days.size, at => Int(week.number_from(days[at])) - at)
@@ -61,7 +63,7 @@ pub fn WorkingCalendar.of(name: Str, weekend: [Weekday], holidays: [Date]) -> Wo
 fn closed_days(week: Workweek, holidays: [Date]) -> List<Int> {
   claim never panics
   claim terminates
-  claim rises(result) and result.size <= date_count
+  claim rises(result) and result.size <= min(holidays.size, date_count)
   claim every day in result {
     calendar.first_day <= day <= calendar.last_day and week.exact_is_open(day)
   }

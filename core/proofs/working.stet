@@ -85,6 +85,7 @@ pub proof fn moves_keep_order(workdays: WorkingCalendar, count: Int, earlier: In
   )
 }
 
+// If there's no working day from one day to a later one, both are followed by the same one.
 pub proof fn no_working_day_is_skipped(workdays: WorkingCalendar, earlier: Int, later: Int) {
   require earlier <= later
 
