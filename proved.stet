@@ -173,7 +173,6 @@ pub proof fn a_working_day_step_lands_on_one(
 
   spec middle = step.exact_follow(earlier.steps(), time.epoch_day(start))
   step.lands_on_a_working_day(last, middle)
-  time.date_round_trip_from_day(step.exact_move(last, middle))
 }
 
 // Counts the working days from one day number up to another, which is left out.
@@ -210,7 +209,7 @@ pub proof fn a_count_passes_that_many_working_days(
   working.a_number_has_one_day(workdays, exact_number(workdays, from + 1) + count - 1, to)
   working.a_number_has_one_day(workdays, exact_number(workdays, from) + count, to)
   numbers_count_working_days(workdays, from + 1, to + 1)
-  numbers_count_working_days(workdays, to, from)
+  numbers_count_working_days(workdays, to, from)  // For a negative count.
 }
 
 pub proof fn following_finds_the_first_working_day(
@@ -271,7 +270,6 @@ proof fn one_step_reaches(only: Step, start: Date, end: Date) {
   claim (Rule([only]).apply(start) == end)
     == (step.exact_move(only, time.epoch_day(start)) == time.epoch_day(end))
 
-  one_step_gave(only, start, end)
   if step.exact_move(only, time.epoch_day(start)) == time.epoch_day(end) {
     one_step_gives(only, start, end)
   }
@@ -289,7 +287,6 @@ proof fn numbers_count_working_days(workdays: WorkingCalendar, from: Int, to: In
     numbers_count_working_days(workdays, from, to - 1)
     working.numbers_are_in_order(workdays, from, to - 1)
     working.each_working_day_counts(workdays, to - 1)
-    time.date_round_trip_from_day(to - 1)
   }
 }
 
@@ -396,10 +393,8 @@ pub proof fn the_same_rules_stay_the_same_on_the_calendar(
 
   claim earlier.then(one).then(later).apply(start) == earlier.then(other).then(later).apply(start)
 
-  a_chain_is_its_parts_in_turn(earlier, one, start)
+  a_chain_is_its_parts_in_turn(earlier, one, start)  // Both chains reach the same date.
   a_chain_is_its_parts_in_turn(earlier, other, start)
-  a_chain_is_its_parts_in_turn(earlier.then(one), later, start)
-  a_chain_is_its_parts_in_turn(earlier.then(other), later, start)
 }
 
 spec fn stays_within_9600_years(rule: Rule) -> Bool {

@@ -75,7 +75,6 @@ fn closed_days(week: Workweek, holidays: [Date]) -> List<Int> {
 
   var days = List<Int>()
   for at, holiday in holidays {
-    invariant days.size <= at
     invariant every day in days {
       calendar.first_day <= day <= calendar.last_day and week.exact_is_open(day)
     }
@@ -123,13 +122,12 @@ pub fn WorkingCalendar.is_working_day(self, date: Date) -> Bool {
   claim result == exact_is_working(self, time.epoch_day(date))
 
   day = date.day_number()
-  proof ascending.lower_ones_come_first(@contents.holidays, day)
   holidays = @contents.holidays
   @contents.week.is_open(day) and holidays.get(count_below(holidays, day)) != day
 }
 
-// Returns how many days later it is after `count` working days, not counting the day itself. A
-// count of zero goes to the first working day on or after it.
+// Returns the days from this day to the one that's `count` working days away. The day itself isn't
+// counted, and a count of zero goes to the first working day on or after it.
 internal fn WorkingCalendar.distance(self, day: i128, count: DayOffset) -> Int {
   proved require -(1 << 80) <= day <= 1 << 80
 

@@ -30,7 +30,6 @@ pub fn Workweek.of(weekend: [Weekday]) -> Workweek? {
   var days = List<Int>()
   for day in 0..7 {
     invariant days.size <= day and rises(days) and every open in days { 0 <= open < day }
-    invariant every earlier in 0..day { days.has(earlier) == not weekend.has(Weekday.all[earlier]) }
 
     if not weekend.has(Weekday.all[day]) { days.push(day) }
   }

@@ -34,7 +34,6 @@ pub proof fn day_is_in_one_month(day: Int, month: Int) {
 pub proof fn months_follow_days(earlier: Int, later: Int) {
   claim if earlier <= later { exact_month_of(earlier) <= exact_month_of(later) }
 
-  day_is_in_its_month(earlier)
   day_is_in_one_month(later, exact_month_of(earlier))
 }
 

@@ -161,6 +161,8 @@ proof fn counts_add(
   } by {
     middle = exact_move(:working_days(first, workdays), day.number)
     working.a_day_has_its_number(workdays, exact_number(workdays, day.number) + first)
+
+    // A positive count starts from the next day.
     working.a_day_has_its_number(workdays, exact_number(workdays, day.number + 1) + first - 1)
     working.each_working_day_counts(workdays, middle)
   }
@@ -178,7 +180,7 @@ proof fn working_day_is_kept(first: Step, last: Step) {
     exact_move(last, exact_move(first, day.number)) == exact_move(first, day.number)
   } by {
     middle = exact_move(first, day.number)
-    step.lands_on_a_working_day(first, day.number)
+    step.lands_on_a_working_day(first, day.number)  // So the last step has nowhere to go.
     if calendar_of(first) is some(workdays) {
       working.each_working_day_counts(workdays, middle)
       working.a_number_has_one_day(workdays, exact_number(workdays, middle), middle)

@@ -60,8 +60,6 @@ proof fn modified_following_keeps_order(workdays: WorkingCalendar, earlier: Int,
   claim if earlier <= later { exact_move(step, earlier) <= exact_move(step, later) }
 
   if earlier <= later {
-    working.moves_keep_order(workdays, 0, earlier, later)
-    working.moves_keep_order(workdays, -1, earlier + 1, later + 1)
     working.no_working_day_is_skipped(workdays, earlier, later)
     working.no_working_day_is_skipped(workdays, later, later)
     calendar.months_follow_days(earlier, later)
@@ -80,7 +78,6 @@ proof fn following_is_in_month(workdays: WorkingCalendar, day: Int, cycles: Int)
   working.no_working_day_is_skipped(workdays, real, real)
   calendar.months_follow_days(real, following)
   calendar.month_of_repeats(day, cycles)
-  calendar.month_start_repeats(exact_month_of(day) + 1, cycles)
   calendar.day_is_in_one_month(following, exact_month_of(real) + 1)
 }
 
@@ -93,6 +90,8 @@ pub proof fn lands_on_a_working_day(step: Step, day: Int) {
   if calendar_of(step) is some(workdays) {
     spec count = if step is :working_days(written, _) { written } else { 0 }
     working.a_day_has_its_number(workdays, working.exact_number(workdays, day) + count)
+
+    // A positive count and `preceding` start from the next day.
     working.a_day_has_its_number(workdays, working.exact_number(workdays, day + 1) + count - 1)
   }
 }
@@ -138,7 +137,6 @@ proof fn move_repeats(step: Step, day: Int, cycles: Int) {
     spec weeks = cycles * (cycle_days / 7)
     working.moves_repeat(workdays, count, day, weeks)
     working.moves_repeat(workdays, count - 1, day + 1, weeks)
-    calendar.month_of_repeats(exact_following(workdays, day), cycles)
   }
 }
 

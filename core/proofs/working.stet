@@ -7,6 +7,8 @@ pub proof fn each_working_day_counts(workdays: WorkingCalendar, day: Int) {
     == exact_number(workdays, day) + Int(exact_is_working(workdays, day))
 
   workweek.each_open_day_counts(workdays.contents.week, day)
+
+  // A holiday takes back what its open day added.
   ascending.each_is_counted_once(workdays.contents.holidays, day)
 }
 
@@ -27,13 +29,7 @@ pub proof fn a_day_has_its_number(workdays: WorkingCalendar, number: Int) {
     prove holidays[passed - 1] < day
   }
 
-  if passed < holidays.size {
-    workweek.numbers_are_in_order(week, holidays[passed], day)
-    prove day < holidays[passed]
-  }
-
-  ascending.lower_ones_come_first(holidays, day)
-  prove exact_below(holidays, day) == passed
+  if passed < holidays.size { workweek.numbers_are_in_order(week, holidays[passed], day) }
 }
 
 pub proof fn numbers_are_in_order(workdays: WorkingCalendar, earlier: Int, later: Int) {
@@ -63,7 +59,6 @@ pub proof fn a_number_has_one_day(workdays: WorkingCalendar, number: Int, day: I
   claim (exact_day(workdays, number) == day)
     == (exact_is_working(workdays, day) and exact_number(workdays, day) == number)
 
-  each_working_day_counts(workdays, day)
   a_lower_number_is_earlier(workdays, number, day)
   a_lower_number_is_earlier(workdays, number, day + 1)
 }
@@ -75,14 +70,7 @@ pub proof fn moves_keep_order(workdays: WorkingCalendar, count: Int, earlier: In
       <= exact_day(workdays, exact_number(workdays, later) + count)
   }
 
-  spec number = exact_number(workdays, later) + count
   numbers_are_in_order(workdays, earlier, later)
-  a_day_has_its_number(workdays, exact_number(workdays, earlier) + count)
-  a_lower_number_is_earlier(
-    workdays,
-    number,
-    exact_day(workdays, exact_number(workdays, earlier) + count),
-  )
 }
 
 // If there's no working day from one day to a later one, both are followed by the same one.
@@ -126,7 +114,7 @@ proof fn a_move_has_a_limit(workdays: WorkingCalendar, number: Int, day: Int) {
   spec reached = exact_day(workdays, number)
   a_day_has_its_number(workdays, number)
   workweek.every_week_has_an_open_day(workdays.contents.week, day, reached)
-  workweek.every_week_has_an_open_day(workdays.contents.week, reached, day)
+  workweek.every_week_has_an_open_day(workdays.contents.week, reached, day)  // Or a move back.
 }
 
 // There are no more holidays between two others than open days.
@@ -140,6 +128,5 @@ proof fn resumes_are_in_order(week: Workweek, holidays: [Int], i: Int, j: Int) {
   if i < j {
     resumes_are_in_order(week, holidays, i, j - 1)
     workweek.each_open_day_counts(week, holidays[j - 1])
-    workweek.numbers_are_in_order(week, holidays[j - 1] + 1, holidays[j])
   }
 }

@@ -2,10 +2,6 @@ part of workweek
 
 pub proof fn each_open_day_counts(week: Workweek, day: Int) {
   claim week.exact_number(day + 1) == week.exact_number(day) + Int(week.exact_is_open(day))
-
-  ascending.each_is_counted_once(week.days, (day - a_monday).floor_mod(7))
-  ascending.lower_ones_come_first(week.days, 0)
-  ascending.lower_ones_come_first(week.days, 7)
 }
 
 pub proof fn a_day_has_its_number(week: Workweek, number: Int) {
@@ -13,10 +9,7 @@ pub proof fn a_day_has_its_number(week: Workweek, number: Int) {
   claim week.exact_number(week.exact_day(number)) == number
 
   spec at = number.floor_mod(week.days.size)
-  prove (week.exact_day(number) - a_monday).floor_mod(7) == week.days[at]
-  prove (week.exact_day(number) - a_monday).floor_div(7) == number.floor_div(week.days.size)
   ascending.lower_ones_come_first(week.days, week.days[at])
-  prove exact_below(week.days, week.days[at]) == at
 }
 
 pub proof fn numbers_are_in_order(week: Workweek, earlier: Int, later: Int) {
@@ -39,24 +32,15 @@ pub proof fn every_week_has_an_open_day(week: Workweek, earlier: Int, later: Int
 
   decreases max(later - earlier, 0)
 
-  numbers_are_in_order(week, earlier, later)
-  if earlier + 7 <= later {
-    every_week_has_an_open_day(week, earlier, later - 7)
-    numbers_repeat(week, later - 7, 1)
-  }
+  if earlier + 7 <= later { every_week_has_an_open_day(week, earlier, later - 7) }
 }
 
 pub proof fn numbers_repeat(week: Workweek, day: Int, weeks: Int) {
   claim week.exact_number(day + weeks * 7) == week.exact_number(day) + week.open_days_in(weeks)
-
-  prove (day + weeks * 7 - a_monday).floor_div(7) == (day - a_monday).floor_div(7) + weeks
-  prove (day + weeks * 7 - a_monday).floor_mod(7) == (day - a_monday).floor_mod(7)
 }
 
 pub proof fn days_repeat(week: Workweek, number: Int, weeks: Int) {
-  claim week.exact_day(number + week.open_days_in(weeks)) == week.exact_day(number) + weeks * 7 by {
-    cases week.days.size
-  }
+  claim week.exact_day(number + week.open_days_in(weeks)) == week.exact_day(number) + weeks * 7
 }
 
 pub spec fn Workweek.open_days_in(self, weeks: Int) -> Int { weeks * @days.size }
