@@ -1,7 +1,7 @@
 // Lists of numbers in order, which is how a working calendar keeps its weekdays and its holidays.
 
 // Returns how many of the numbers are less than the limit.
-pub fn count_below(numbers: [Int], limit: i128) -> Int {
+pub fn count_below(numbers: [Int], limit: i128) -> Size {
   proved require never_falls(numbers)
 
   claim never panics

@@ -129,7 +129,7 @@ pub fn WorkingCalendar.is_working_day(self, date: Date) -> Bool {
 // Returns the days from this day to the one that's `count` working days away. The day itself isn't
 // counted, and a count of zero goes to the first working day on or after it.
 internal fn WorkingCalendar.distance(self, day: i128, count: DayOffset) -> Int {
-  proved require -(1 << 80) <= day <= 1 << 80
+  require -(1 << 80) <= day <= 1 << 80
 
   claim never panics
   claim terminates
@@ -144,7 +144,7 @@ internal fn WorkingCalendar.distance(self, day: i128, count: DayOffset) -> Int {
 
 // Returns the number of the first working day on or after this one.
 fn WorkingCalendar.number_from(self, day: i128) -> i128 {
-  proved require -(1 << 90) <= day <= 1 << 90
+  require -(1 << 90) <= day <= 1 << 90
 
   claim never panics
   claim terminates
@@ -156,7 +156,7 @@ fn WorkingCalendar.number_from(self, day: i128) -> i128 {
 
 // Returns the working day that has this number.
 fn WorkingCalendar.day_numbered(self, number: i128) -> i128 {
-  proved require -(1 << 92) <= number <= 1 << 92
+  require -(1 << 92) <= number <= 1 << 92
 
   claim never panics
   claim terminates

@@ -9,8 +9,7 @@ import ./ascending { count_below, exact_below, rises }
 import ./step { Weekday, a_monday }
 
 // Each open weekday is kept as its number of days after Monday.
-pub type Workweek { days: List<Int> }
-  claim 1 <= @days.size <= 7
+pub type Workweek { days: List<Int> } where 1 <= days.size <= 7
   claim every day in @days { 0 <= day < 7 }
   claim rises(@days)
 
@@ -47,7 +46,7 @@ pub fn Workweek.is_open(self, day: DayNumber) -> Bool {
 
 // Returns the number of the first open day on or after this one.
 pub fn Workweek.number_from(self, day: i128) -> i128 {
-  proved require -(1 << 90) <= day <= 1 << 90
+  require -(1 << 90) <= day <= 1 << 90
 
   claim never panics
   claim terminates
@@ -60,7 +59,7 @@ pub fn Workweek.number_from(self, day: i128) -> i128 {
 
 // Returns the open day that has this number.
 pub fn Workweek.day_numbered(self, number: i128) -> i128 {
-  proved require -(1 << 100) <= number <= 1 << 100
+  require -(1 << 100) <= number <= 1 << 100
 
   claim never panics
   claim terminates

@@ -1,6 +1,6 @@
 // Times the calls that try every date, with 1,000 holidays and the largest counts, and runs the
 // others on a very long rule with the same calendar.
-import daterules { Rule, Step, Weekday, WorkingCalendar }
+import daterules { DayOffset, Rule, Step, Weekday, WorkingCalendar }
 import tasks
 import time { Date }
 
@@ -23,7 +23,7 @@ fn calendar(name: Str, weekend: [Weekday]) -> WorkingCalendar {
 }
 
 // Whatever the count, this ends on the last working day on or before its start.
-fn there_and_back(count: Int, workdays: WorkingCalendar) -> Rule {
+fn there_and_back(count: DayOffset, workdays: WorkingCalendar) -> Rule {
   Rule([
     :working_days(count, workdays),
     :working_days(-count, workdays),
