@@ -28,6 +28,34 @@ fn main() {
 
 [demo/main.stet](demo/main.stet) is a longer example. Build it with `stet build demo/main.stet -o tmp/demo`, and run `tmp/demo`.
 
+## Working days
+```stet
+import time { Date }
+import acme/daterules { Rule, WorkingCalendar }
+
+fn main() {
+  easter = [Date { year: 2027, month: 3, day: 26 }, Date { year: 2027, month: 3, day: 29 }]
+  london = WorkingCalendar.of("London", [:saturday, :sunday], easter) else return
+  Console.print("{london.is_working_day(easter[0])}")  // false
+
+  settlement = Rule([:working_days(2, london)])
+  Console.print("{settlement}")  // 2 working days later (London)
+
+  settled = settlement.apply(Date { year: 2027, month: 3, day: 25 }) else return
+  Console.print("{settled}")  // 2027-03-31
+
+  if settlement.delays() is some(delays) {
+    Console.print("{delays.longest.days} from {delays.longest.start}")  // 6 from 2027-03-24
+  }
+}
+```
+
+`WorkingCalendar.of(name, weekend, holidays)` returns none if the weekend has all seven days. Order and repeats don't matter, and the name is only for printing. A working day is one that's neither on the weekend nor a holiday.
+
+**A calendar knows only the holidays that it was given.** A holiday is one date, and doesn't recur. The calendar above takes Christmas 2028 for a working day, and nothing warns you when a rule goes past the last holiday in your list. Outside the years 0 to 9999 the weekend goes on, with no holidays.
+
+Build a calendar once, as your program runs, and use it in as many steps as you like, since they share its holidays. It can't be a `const`.
+
 ## Steps
 | Step | Where it takes a date |
 |-|-|
@@ -36,10 +64,13 @@ fn main() {
 | `:start_of(period)`, `:end_of(period)` | To the first or last day of its `:month`, `:quarter` or `:year` |
 | `:next(weekday)`, `:previous(weekday)` | To that weekday, 1 to 7 days later or earlier |
 | `:on_or_after(weekday)`, `:on_or_before(weekday)` | To that weekday, 0 to 6 days later or earlier |
+| `:working_days(n, calendar)` | To the nth working day after it, or before it if n is negative. The date itself is never counted, and zero is `:following` |
+| `:following(calendar)`, `:preceding(calendar)` | To the first working day on or after it, or the last on or before it |
+| `:modified_following(calendar)` | Where `:following` does if that's in the same month of the same year, and otherwise where `:preceding` does |
 
-A week starts at `:on_or_before(:monday)`, or whichever day yours begins on. A month's third Wednesday is `[:start_of(:month), :on_or_after(:wednesday), :days(14)]`. There are no holidays or business days.
+A week starts at `:on_or_before(:monday)`, or whichever day yours begins on. A month's third Wednesday is `[:start_of(:month), :on_or_after(:wednesday), :days(14)]`. A month's last working day is `[:end_of(:month), :preceding(calendar)]`. Each step has its own calendar, so one rule may use several.
 
-Dates are `time.Date`s, of the years 0 to 9999, and one offset can span that whole range. `:days(n)` and `:months(n)` panic in your code if n is any larger, so check a number from outside with `DayOffset.of(n)` or `MonthOffset.of(n)`, which return none instead.
+Dates are `time.Date`s, of the years 0 to 9999, and one offset can span that whole range. `:days(n)` and `:months(n)` panic in your code if n is any larger, so check a number from outside with `DayOffset.of(n)` or `MonthOffset.of(n)`, which return none instead. A count of working days is a `DayOffset` too.
 
 ## Calls
 | Call | What it returns |
@@ -53,28 +84,35 @@ Dates are `time.Date`s, of the years 0 to 9999, and one offset can span that who
 | `rule.is_same_as(other)` | Whether they agree on every date. Rules have no `==`, so that nobody compares their spelling by mistake |
 | `rule.find_difference(other)` | A date on which they differ, or none if they're the same. One of them may give no date there |
 
-The last three try the 146,097 days of the calendar's 400-year cycle, which takes from 1 ms for each weekday move to 10 ms for each month offset, in both rules if they're compared. The others take at most a few seconds for a million steps.
+The last three try the 146,097 days of the calendar's 400-year cycle, which takes from 1 ms for each weekday move to 10 ms for each month offset, in both rules if they're compared. If a rule has holidays, they try all 3,652,425 dates instead. That takes 25 times as long, and about 0.3 s for each working-day step with 1,000 holidays, whatever its count. The date that they show is then the first such date from 2000-01-01 on, or else the earliest. A holiday that falls on the weekend counts for nothing, here or below.
+
+The other calls take at most a few seconds for a million steps.
+
+Rules have no saved form for now. Neither a rule, a step nor a calendar can be encoded as `Json` or `Bytes`, so to store one, convert it from a type of your own.
 
 ## What's proved
 These hold for every rule and every date, unless they give a limit.
 - Every call returns. None panics, overflows or loops forever, however long the rule is.
 - Each step gives the date that the table says, by the `time` package's calendar and its weekdays (proved.stet).
+- A working day is one that's neither on the weekend nor a holiday, and only a weekend of all seven days is refused.
+- Each working-day step lands on a working day of its calendar. Moving n working days, where n isn't zero, passes exactly that many, counting the last and not the start.
 - If a rule's steps give a date when they're applied one at a time, the rule gives that date, before and after simplifying. Likewise, if one rule gives a date, chaining another onto it gives what that other rule gives from there.
-- A rule may also give a date where one of its steps gives none, since only the final result has to be in the years 0 to 9999. The calendar is the same outside them: a rule gives the same result if it's applied whole 400-year cycles away, up to 9,600 years, and moved back.
+- A rule may also give a date where one of its steps gives none, since only the final result has to be in the years 0 to 9999. The calendar is the same outside them: a rule without holidays gives the same result if it's applied whole 400-year cycles away, up to 9,600 years, and moved back. A rule with holidays needn't, since they don't recur.
 - A rule keeps the steps that it was given, and a chain has those of its parts, in order.
 - A simplified rule gives the same result as the original, on its own or anywhere in a chain, and has no more steps.
 - Running backward lists exactly the dates that lead to the target, each once and in order.
-- Rules called different come with a date on which they differ. Rules called the same agree on every date, and not just on one cycle. One can stand in for the other in any chain, if it moves no date by more than 9,600 years.
+- Rules called different come with a date on which they differ. Rules called the same agree on every date, and not just on one cycle. One can stand in for the other wherever a chain has a date just before it and just after it. Where the chain leaves the years 0 to 9999, that's only so if neither has holidays, and it moves no date by more than 9,600 years.
 - The shortest and the longest delay each come with a date that has it, and no date has a delay outside them.
 
 The proofs take std's claims as given, including the `time` package's. They don't cover running out of memory, or how long a call takes. No rule rests on a check at run time.
 
 ## What's only tested
 - How much simplifying shortens a rule, and how it spells the result.
+- That a calendar with holidays keeps its weekend outside the years 0 to 9999, and has no holidays there.
 - Which date is chosen as an example of a delay or a difference.
 - The words that a rule prints as.
 - The limits of `DayOffset` and `MonthOffset`, and that rules have no `==`.
-- That each call finishes on a very long rule (test/long_rules.stet). The times above were measured by hand.
-- The demo, and the example at the top of this page, which test/readme.sh runs in a new project.
+- That each call finishes on a very long rule (test/long_rules.stet), and that delays and comparing take at most 10 seconds for three steps and 1,000 holidays (test/many_holidays.stet). The times above were measured by hand.
+- The demo, and the two examples on this page, which test/readme.sh runs in a new project.
 
-The tests also compare the package with a model that walks the calendar a day at a time, and shares no arithmetic with it or with `time`.
+The tests also compare the package with a model that walks the calendar a day at a time, and shares no arithmetic with it or with `time`. It does ask the package which dates are working days.

@@ -1,5 +1,5 @@
 #!/bin/sh
-# Follows README.md as a new user would: adds the package to an empty project, and runs the example.
+# Follows README.md as a new user would: adds the package to an empty project, and runs the examples.
 set -eu
 
 package=$PWD
@@ -17,12 +17,15 @@ cd "$scratch/user"
 stet add "$package" acme/daterules > ../added 2>&1 || fail "$(cat ../added)"
 if grep -E 'unproved|may not terminate' ../added; then fail "stet add warns the user"; fi
 
-# Each print in the example has a comment that gives its line, up to any comma.
-sed -n '/^```stet$/,/^```$/p' "$package/README.md" | grep -v '^```' > src/main.stet
-sed -n 's|.*Console\.print(.*)  // \([^,]*\).*|\1|p' src/main.stet > ../expected
-[ -s ../expected ] || fail "README.md's example doesn't say what it prints"
-stet run > ../printed
-diff ../expected ../printed || fail "README.md's example doesn't print what its comments say"
+# Each print in an example has a comment that gives its line, up to any comma.
+for example in 1 2; do
+  awk -v wanted=$example '/^```/ { inside = /stet/ && ++seen == wanted; next } inside' \
+    "$package/README.md" > src/main.stet
+  sed -n 's|.*Console\.print(.*)  // \([^,]*\).*|\1|p' src/main.stet > ../expected
+  [ -s ../expected ] || fail "README.md's example $example doesn't say what it prints"
+  stet run > ../printed
+  diff ../expected ../printed || fail "README.md's example $example doesn't print what it says"
+done
 
 # Rules have no ==, which would compare their spelling. The same program has to pass without it.
 write_comparison() {

@@ -23,6 +23,7 @@ test moved {
 }
 
 test moved {
+  "2027-05-12", [:end_of(:month), :preceding(london())]                     => "2027-05-28"
   "2027-04-12", [:end_of(:month), :days(30), :modified_following(london())] => "2027-05-28"
   "2027-03-25", [:working_days(1, cairo()), :following(london())]           => "2027-03-30"
   "9999-12-31", [:working_days(1, london()), :working_days(-1, london())]   => "9999-12-31"
