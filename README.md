@@ -84,7 +84,7 @@ Dates are `time.Date`s, of the years 0 to 9999, and one offset can span that who
 | `rule.is_same_as(other)` | Whether they agree on every date. Rules have no `==`, so that nobody compares their spelling by mistake |
 | `rule.find_difference(other)` | A date on which they differ, or none if they're the same. One of them may give no date there |
 
-The last three try the 146,097 days of the calendar's 400-year cycle, which takes from 1 ms for each weekday move to 10 ms for each month offset, in both rules if they're compared. If a rule has holidays, they try all 3,652,425 dates instead. That takes 25 times as long, and about 0.3 s for each working-day step with 1,000 holidays, whatever its count. The date that they show is then the first such date from 2000-01-01 on, or else the earliest. A holiday that falls on the weekend counts for nothing, here or below.
+The last three try the 146,097 days of the calendar's 400-year cycle, which takes from 1 ms for each weekday move to 10 ms for each month offset, in both rules if they're compared. If a rule has holidays, they try all 3,652,425 dates instead. That takes 25 times as long, and 0.3 to 0.6 s for each working-day step with 1,000 holidays, whatever its count. The date that they show is then the first such date from 2000-01-01 on, or else the earliest. A holiday that falls on the weekend counts for nothing, here or below.
 
 The other calls take at most a few seconds for a million steps.
 

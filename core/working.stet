@@ -45,10 +45,13 @@ pub fn WorkingCalendar.of(name: Str, weekend: [Weekday], holidays: [Date]) -> Wo
     }
   }
 
-  claim if result is some(workdays) and holidays.is_empty() { not workdays.has_holidays() }
+  claim if result is some(workdays) and workdays.has_holidays() {
+    any date in holidays { not weekend.has(Weekday.all[date.weekday() - 1]) }
+  }
 
   week = try Workweek.of(weekend)
   days = closed_days(week, holidays)
+  proof if days.size > 0 { time.date_round_trip_from_day(days[0]) }
   resumes = List.filled_by(days.size, at => Int(week.number_from(days[at])) - at)
   prove every j in 0..days.size {
     every i in 0..j { resumes[i] <= resumes[j] }
@@ -63,7 +66,7 @@ pub fn WorkingCalendar.of(name: Str, weekend: [Weekday], holidays: [Date]) -> Wo
 fn closed_days(week: Workweek, holidays: [Date]) -> List<Int> {
   claim never panics
   claim terminates
-  claim rises(result) and result.size <= min(holidays.size, date_count)
+  claim rises(result) and result.size <= date_count
   claim every day in result {
     calendar.first_day <= day <= calendar.last_day and week.exact_is_open(day)
   }

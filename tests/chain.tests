@@ -1,6 +1,6 @@
 import daterules { Rule, Step }
 import time { Date }
-import ./helpers { date }
+import ./helpers { Trial, date }
 
 test "the order of a chain matters" {
   month_end = Rule([:end_of(:month)])
@@ -15,5 +15,18 @@ test "a chain gives the date of its steps applied in turn" (steps: List<Step>, s
     chain = chain.then(Rule([step]))
     reached = Rule([step]).apply(reached) else break
     expect chain.apply(start) == reached
+  }
+}
+
+// The calendars that are generated for the test above have no holidays.
+test "a chain with holidays gives the date of its steps applied in turn" (trial: Trial) {
+  rule = trial.rule()
+  for start in trial.starts() {
+    var chain = Rule([]), reached = start
+    for step in rule.steps() {
+      chain = chain.then(Rule([step]))
+      reached = Rule([step]).apply(reached) else break
+      expect chain.apply(start) == reached
+    }
   }
 }
