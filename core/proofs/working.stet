@@ -113,7 +113,7 @@ proof fn a_move_has_a_limit(workdays: WorkingCalendar, number: Int, day: Int) {
 
   spec reached = exact_day(workdays, number)
   a_day_has_its_number(workdays, number)
-  workweek.every_week_has_an_open_day(workdays.contents.week, day, reached)
+  workweek.every_week_has_an_open_day(workdays.contents.week, day, reached)  // A move forward.
   workweek.every_week_has_an_open_day(workdays.contents.week, reached, day)  // Or a move back.
 }
 
