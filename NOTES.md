@@ -1,7 +1,7 @@
 # Notes
 
 ## Open questions
-- **Does a rule "have holidays" if they all fall on the weekend?** Today it doesn't, since calendars with the same working days have to give the same rules. It only shows in the date that comes with a delay or a difference, for rules that move by thousands of years.
+None.
 
 ## Rules that must always hold
 1. Each step gives the date that a person with a calendar would.
@@ -11,8 +11,9 @@
 5. Rules called different come with a date on which they differ, and rules called equal agree on every date.
 6. No date has a delay below the shortest or above the longest, and some date has each.
 7. No call panics or runs forever, however long the rule is.
-8. Each working-day step lands on a working day of its calendar.
+8. Each working-day step lands on a working day of its calendar. Months end to end is such a step.
 9. Moving n working days, where n isn't zero, passes exactly that many, counting the last and not the start.
+10. From a month's last working day, n months end to end gives the last working day of the month n months away, whenever that month has one.
 
 ## Other rules
 - "The next Monday" has a step for each reading. `:next` always moves, and `:on_or_after` stays on a Monday.
@@ -21,10 +22,13 @@
 - A date that has no result has no delay.
 - A working day is neither on its calendar's weekend nor one of its holidays. A holiday is one date, and outside the years 0 to 9999 there's only the weekend. A weekend of all seven days is refused.
 - Zero working days does what following does. Modified following does what following does if that stays in the same month of the same year, and otherwise what preceding does.
+- From a month's last working day, n months end to end goes to the last working day on or before the end of the month n months away. From any other date, working or not, it's a month offset and then modified following.
+- So a closed day after a month's last working day may have an earlier result than that working day, and the dates that lead to one target may have gaps. Without that step, they're consecutive.
+- A holiday that falls on the weekend counts for nothing, so it doesn't make a rule one that has holidays.
 - A calendar's name is only for printing. Calendars with the same working days give the same rules, and are one calendar to simplifying, which keeps the earlier step's name.
 - Delays and comparing cover every date, so one holiday in any year counts. With 1,000 holidays and three steps to a rule, they take at most 10 seconds, whatever the counts.
 - Where a rule has holidays, the date that comes with a delay or a difference is the first such date from 2000-01-01 on, or else the earliest. For a difference, it's enough that one of the two has them.
 - Without holidays, that date is the first such date from 2000-01-01 on. If its result would be off the calendar, it's moved by as few 400-year cycles as will bring the result back. For a difference, that's the result of the rule that `find_difference` is called on, or the other's if no cycle will do.
-- For neighboring steps on one calendar, simplifying adds two counts that are both positive or both negative, and drops a following, preceding, modified following or zero count that comes after any working-day step.
+- For neighboring steps on one calendar, simplifying adds two counts that are both positive or both negative, and drops a following, preceding, modified following or zero working days that comes after any working-day step. It never adds up months end to end.
 - Simplifying leaves two offsets or counts apart if their sum is too large for one step.
 - Rules, steps and calendars have no saved form.
