@@ -1,9 +1,12 @@
-// Runs steps backward. No step takes a later day to an earlier result, so the days that lead to one
-// target are consecutive, and a binary search finds where they begin and end.
+// Runs steps backward, from the last to the first, and keeps the set of days that lead to the
+// target from there.
+//
+// A set is kept as its edges, in any order. Those are the first day of each run of days that it
+// has, and the day after the last. So it has a day if an odd number of edges are on or before it.
 
 import time { Date, DayNumber }
 import ./calendar { first_day, last_day }
-import ./step { Step, exact_follow, follow }
+import ./step { Step, exact_follow, moved }
 
 // Lists the dates from which the steps lead to the target, earliest first.
 pub fn starts_for(steps: [Step], target: DayNumber) -> List<Date> {
@@ -17,35 +20,51 @@ pub fn starts_for(steps: [Step], target: DayNumber) -> List<Date> {
     time.epoch_day(result[i]) == time.epoch_day(result[i - 1]) + 1
   }
 
-  first = first_to_reach(steps, target)
-  end = first_to_reach(steps, target + 1)
-  prove every start: Date { first_day <= time.epoch_day(start) <= last_day }
-
-  if first >= end { return [] }
-  Date.from_day_number(first).through(Date.from_day_number(end - 1))
+  var edges: List<i128> = [target, target + 1]
+  for step in reverse steps { edges = edges_before(step, edges) }
+  dates_in(edges)
 }
 
-// Returns the first day of a Date that leads to the target or beyond, or else last_day + 1.
-fn first_to_reach(steps: [Step], target: Int) -> Int {
-  claim never panics
-  claim terminates
-  claim first_day <= result <= last_day + 1
-  claim every day in first_day..=last_day {
-    (exact_follow(steps, day) >= target) == (day >= result)
-  } by {
-    step.follow_keeps_order(steps, day, result - 1)
-    step.follow_keeps_order(steps, result, day)
-  }
+// Returns the set of days that the step takes into this set.
+fn edges_before(step: Step, edges: [i128]) -> List<i128> {
+  var before = List<i128>()
+  for edge in edges { flip_from(edit before, first_to_reach(step, edge)) }
+  before
+}
 
-  var low = first_day, high = last_day + 1
-  while low < high {
-    invariant low == first_day or exact_follow(steps, low - 1) < target
-    invariant high == last_day + 1 or exact_follow(steps, high) >= target
-    decreases high - low
+// From this day on, adds the days that the set lacks and removes those that it has.
+fn flip_from(edit edges: List<i128>, day: i128) {
+  if edges.find(day) is some(at) { edges.swap_remove(at) } else { edges.push(day) }
+}
 
+// Returns the first day that the step takes to the edge or beyond. Every later day gets there too.
+fn first_to_reach(step: Step, edge: i128) -> i128 {
+  // Days that are close together move about equally far, so the search widens from this guess.
+  guess = edge - (moved(step, edge) - edge)
+  var low = guess - 1, high = guess
+  while moved(step, low) >= edge { low -= high - low }
+  while moved(step, high) < edge { high += high - low }
+
+  while high - low > 1 {
     middle = low + (high - low) / 2
-    if follow(steps, middle) < target { low = middle + 1 } else { high = middle }
+    if moved(step, middle) < edge { low = middle } else { high = middle }
   }
 
-  low
+  high
+}
+
+// Lists the days of a set that are on the calendar, earliest first.
+fn dates_in(edges: [i128]) -> List<Date> {
+  first = max(edges.min() else return [], first_day)
+  end = min(edges.max() else return [], last_day + 1)
+  if first >= end { return [] }
+
+  var dates = Date.from_day_number(Int(first)).through(Date.from_day_number(Int(end - 1)))
+
+  // Two edges make one run, which has no gaps to take out.
+  if edges.size != 2 {
+    dates.retain(date => edges.count(edge => edge <= date.day_number()) % 2 == 1)
+  }
+
+  dates
 }

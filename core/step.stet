@@ -119,8 +119,26 @@ pub fn follow(steps: [Step], start: DayNumber) -> i128 {
   i128(cycles) * cycle_days + day
 }
 
-// A list has at most 2^48 steps, and a step moves by fewer than 512 cycles.
-type Cycles = Int where -(1 << 57) <= it <= 1 << 57
+// No step moves a day further than this, which is 459 cycles.
+pub const longest_move = 1 << 26
+
+// Returns the day that one step leads to, from a day that may be far off the calendar.
+pub fn moved(step: Step, day: i128) -> i128 {
+  require -(1 << 78) <= day <= 1 << 78
+
+  claim never panics
+  claim terminates
+  claim result == exact_move(step, day)
+  claim day - longest_move <= result <= day + longest_move
+
+  if DayNumber.of(day) is some(in_range) { return move(step, in_range, 0) }
+  cycles = Int((day - calendar.first_day).floor_div(cycle_days))
+  shift = i128(cycles) * cycle_days
+  shift + move(step, Int(day - shift), cycles)
+}
+
+// A list has at most 2^48 steps, so this is room enough to follow them forward or backward.
+type Cycles = Int where -(1 << 61) <= it <= 1 << 61
 
 // Both `day` and the result are this many cycles short of the real days.
 fn move(step: Step, day: DayNumber, cycles: Cycles) -> Int {

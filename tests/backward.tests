@@ -1,4 +1,4 @@
-import daterules { Rule }
+import daterules { Rule, Step }
 import time { Date }
 import ./helpers { SmallSteps, date, rule_of }
 import ./model
@@ -25,6 +25,22 @@ test "running backward stops at the ends of the calendar" {
   expect Rule([:days(-1)]).starts_for(last).is_empty()
   expect Rule([:next(:monday)]).starts_for(date("0000-01-03")) == [first, date("0000-01-02")]
   expect Rule([:days(-3_652_424)]).starts_for(first) == [last]
+}
+
+test "running backward goes through days that are far off the calendar" {
+  sign = each(1, -1)
+  away = Rule(List.filled(1000, Step.months(sign * 115_200)))
+  back = Rule(List.filled(1000, Step.days(-sign * 3_506_328)))
+  expect away.then(Rule([:end_of(:month)])).then(back).starts_for(date("2028-02-29"))
+    == date("2028-02-01").through(date("2028-02-29"))
+  expect away.starts_for(date("2028-02-29")).is_empty()
+}
+
+test "running backward undoes offsets of any size" (steps: List<Step>, start: Date) {
+  rule = Rule(steps)
+  target = rule.apply(start) else return
+  starts = rule.starts_for(target)
+  expect starts.has(start) and starts.all(found => rule.apply(found) == target)
 }
 
 test "the model agrees on each start, and on the days either side" (
