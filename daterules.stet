@@ -85,12 +85,15 @@ pub fn Rule.simplified(self) -> Rule {
 }
 
 // Runs the rule backward, and lists every date that leads to the target, which may be none. The
-// dates are consecutive, and the earliest is first.
+// earliest is first, and they're consecutive unless the rule has months end to end.
 pub fn Rule.starts_for(self, target: Date) -> List<Date> {
   claim never panics
   claim terminates
   claim every start: Date { result.has(start) == (@outcome(start) == target) }
-  claim every i in 1..result.size { time.days_between(result[i - 1], result[i]) == 1 }
+  claim every i in 1..result.size { time.days_between(result[i - 1], result[i]) >= 1 }
+  claim if step.keeps_order(@steps) {
+    every i in 1..result.size { time.days_between(result[i - 1], result[i]) == 1 }
+  }
 
   backward.starts_for(@steps, target.day_number())
 }

@@ -6,7 +6,7 @@
 
 import time { Date, DayNumber }
 import ./calendar { first_day, last_day }
-import ./step { Step, exact_follow, moved }
+import ./step { Step, exact_follow, keeps_order, moved }
 
 // Lists the dates from which the steps lead to the target, earliest first.
 pub fn starts_for(steps: [Step], target: DayNumber) -> List<Date> {
@@ -16,8 +16,11 @@ pub fn starts_for(steps: [Step], target: DayNumber) -> List<Date> {
     result.has(start) == (exact_follow(steps, time.epoch_day(start)) == target)
   }
 
-  claim every i in 1..result.size {
-    time.epoch_day(result[i]) == time.epoch_day(result[i - 1]) + 1
+  claim every i in 1..result.size { time.epoch_day(result[i - 1]) < time.epoch_day(result[i]) }
+  claim if keeps_order(steps) {
+    every i in 1..result.size {
+      time.epoch_day(result[i]) == time.epoch_day(result[i - 1]) + 1
+    }
   }
 
   var edges: List<i128> = [target, target + 1]
@@ -28,8 +31,26 @@ pub fn starts_for(steps: [Step], target: DayNumber) -> List<Date> {
 // Returns the set of days that the step takes into this set.
 fn edges_before(step: Step, edges: [i128]) -> List<i128> {
   var before = List<i128>()
-  for edge in edges { flip_from(edit before, first_to_reach(step, edge)) }
+  for edge in edges { flip_days_that_reach(edit before, step, edge) }
   before
+}
+
+// Flips each day that the step takes to the edge or beyond.
+fn flip_days_that_reach(edit edges: List<i128>, step: Step, edge: i128) {
+  :months_end_to_end(count, workdays) = step else {
+    flip_from(edit edges, first_to_reach(step, edge))
+    return
+  }
+
+  first = first_to_reach(:months(count), first_to_reach(:modified_following(workdays), edge))
+  flip_from(edit edges, first)
+
+  // A month's last working day may go further than the closed days after it.
+  working_day = moved(:preceding(workdays), first - 1)
+  if moved(step, working_day) >= edge {
+    flip_from(edit edges, working_day)
+    flip_from(edit edges, working_day + 1)
+  }
 }
 
 // From this day on, adds the days that the set lacks and removes those that it has.

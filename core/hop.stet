@@ -23,6 +23,7 @@ pub fn Hop.of(step: Step) -> Hop? {
     :on_or_before(weekday) => Hop { days: -6, weekday }
     :months(_) | :start_of(_) | :end_of(_) => none
     :working_days(_, _) | :following(_) | :preceding(_) | :modified_following(_) => none
+    :months_end_to_end(_, _) => none
   }
 }
 

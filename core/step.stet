@@ -42,6 +42,9 @@ pub type Step =
   | following(WorkingCalendar)           // To the first working day on or after the date.
   | preceding(WorkingCalendar)           // To the last working day on or before it.
   | modified_following(WorkingCalendar)  // `following`, or `preceding` if that leaves the month.
+  // From a month's last working day, to the last one on or before the end of another month. From
+  // any other date, `months` and then `modified_following`.
+  | months_end_to_end(MonthOffset, WorkingCalendar)
 
 Step is Shown {
   fn text(self) -> Text {
@@ -60,6 +63,9 @@ Step is Shown {
       :following(workdays) => "working day on or after ({workdays.name()})"
       :preceding(workdays) => "working day on or before ({workdays.name()})"
       :modified_following(workdays) => "modified following ({workdays.name()})"
+      :months_end_to_end(count, workdays) => {
+        "{offset_text(count, "month", "months")}, end to end ({workdays.name()})"
+      }
     }
   }
 }
@@ -73,6 +79,7 @@ pub fn calendar_of(step: Step) -> read WorkingCalendar? {
   match step {
     :working_days(_, workdays) | :following(workdays) => workdays
     :preceding(workdays) | :modified_following(workdays) => workdays
+    :months_end_to_end(_, workdays) => workdays
     :days(_) | :months(_) | :start_of(_) | :end_of(_) => none
     :next(_) | :on_or_after(_) | :previous(_) | :on_or_before(_) => none
   }
@@ -82,6 +89,11 @@ pub fn has_holidays(steps: [Step]) -> Bool { steps.any(has_a_holiday) }
 
 fn has_a_holiday(step: Step) -> Bool {
   calendar_of(step) is some(workdays) and workdays.has_holidays()
+}
+
+// With no months end to end, a later start never leads to an earlier result.
+pub spec fn keeps_order(steps: [Step]) -> Bool {
+  every step in steps { step is not :months_end_to_end(_, _) }
 }
 
 // January 5, 1970.
@@ -145,16 +157,12 @@ fn move(step: Step, day: DayNumber, cycles: Cycles) -> Int {
   claim never panics
   claim terminates
   claim result + cycles * cycle_days == exact_move(step, day + cycles * cycle_days)
-  claim -400 * cycle_days <= result <= 400 * cycle_days
+  claim -425 * cycle_days <= result <= 425 * cycle_days
 
   proof move_repeats(step, day, cycles)
   match step {
     :days(count) => day + count
-    :months(count) => {
-      month = month_of(day)
-      same_day = month_start(month + count) + day - month_start(month)
-      min(same_day, month_start(month + count + 1) - 1)
-    }
+    :months(count) => same_day_in(month_of(day), day, count)
     :start_of(period) => month_start(first_month(period, day))
     :end_of(period) => month_start(first_month(period, day) + period.months) - 1
     :next(weekday) => first_from(day + 1, weekday)
@@ -170,7 +178,31 @@ fn move(step: Step, day: DayNumber, cycles: Cycles) -> Int {
       is_in_month = following == day or following < month_start(month_of(day) + 1)
       if is_in_month { following } else { count_from(day + 1, cycles, -1, workdays) }
     }
+    :months_end_to_end(count, workdays) => end_to_end(day, cycles, count, workdays)
   }
+}
+
+// Returns the same day of another month, or its last if it's too short. `day` is in `month`.
+fn same_day_in(month: Int, day: DayNumber, count: MonthOffset) -> Int {
+  same_day = month_start(month + count) + day - month_start(month)
+  min(same_day, month_start(month + count + 1) - 1)
+}
+
+fn end_to_end(
+  day: DayNumber,
+  cycles: Cycles,
+  count: MonthOffset,
+  workdays: WorkingCalendar,
+) -> Int {
+  month = month_of(day)
+  end = month_start(month + count + 1)
+  if day != count_from(month_start(month + 1), cycles, -1, workdays) {
+    following = count_from(same_day_in(month, day, count), cycles, 0, workdays)
+    if following < end { return following }
+  }
+
+  // This is also where modified following turns back to.
+  count_from(end, cycles, -1, workdays)
 }
 
 // Holidays don't come again in the next cycle, so working days are counted from the real day.
@@ -200,10 +232,7 @@ pub spec fn exact_move(step: Step, day: Int) -> Int {
   month = exact_month_of(day)
   match step {
     :days(count) => day + count
-    :months(count) => {
-      length = exact_month_start(month + count + 1) - exact_month_start(month + count)
-      exact_month_start(month + count) + min(day - exact_month_start(month), length - 1)
-    }
+    :months(count) => exact_months_later(day, count)
     :start_of(period) => exact_month_start(exact_first_month(period, month))
     :end_of(period) => exact_month_start(exact_first_month(period, month) + period.months) - 1
     :next(weekday) => day + 7 - days_since(weekday, day)
@@ -213,11 +242,32 @@ pub spec fn exact_move(step: Step, day: Int) -> Int {
     :working_days(count, workdays) => exact_counted(workdays, day, count)
     :following(workdays) => exact_following(workdays, day)
     :preceding(workdays) => exact_preceding(workdays, day)
-    :modified_following(workdays) => {
-      following = exact_following(workdays, day)
-      if exact_month_of(following) == month { following } else { exact_preceding(workdays, day) }
+    :modified_following(workdays) => exact_modified_following(workdays, day)
+    :months_end_to_end(count, workdays) => {
+      if day == exact_last_working_day(workdays, month) {
+        exact_last_working_day(workdays, month + count)
+      } else {
+        exact_modified_following(workdays, exact_months_later(day, count))
+      }
     }
   }
+}
+
+pub spec fn exact_months_later(day: Int, count: Int) -> Int {
+  month = exact_month_of(day)
+  length = exact_month_start(month + count + 1) - exact_month_start(month + count)
+  exact_month_start(month + count) + min(day - exact_month_start(month), length - 1)
+}
+
+pub spec fn exact_modified_following(workdays: WorkingCalendar, day: Int) -> Int {
+  following = exact_following(workdays, day)
+  is_in_month = exact_month_of(following) == exact_month_of(day)
+  if is_in_month { following } else { exact_preceding(workdays, day) }
+}
+
+// This is in an earlier month if the month has no working day.
+pub spec fn exact_last_working_day(workdays: WorkingCalendar, month: Int) -> Int {
+  exact_preceding(workdays, exact_month_start(month + 1) - 1)
 }
 
 pub spec fn exact_first_month(period: Period, month: Int) -> Int {

@@ -77,6 +77,7 @@ pub type TrialStep =
   | following(Bool)
   | preceding(Bool)
   | modified_following(Bool)
+  | months_end_to_end(SmallMonths, Bool)
 
 pub fn Trial.rule(self) -> Rule {
   calendars = [@calendar(@first), @calendar(@second)]
@@ -86,6 +87,7 @@ pub fn Trial.rule(self) -> Rule {
     :following(which) => Step.following(calendars[Int(which)])
     :preceding(which) => Step.preceding(calendars[Int(which)])
     :modified_following(which) => Step.modified_following(calendars[Int(which)])
+    :months_end_to_end(count, which) => Step.months_end_to_end(count, calendars[Int(which)])
   }))
 }
 

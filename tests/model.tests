@@ -49,6 +49,14 @@ fn Page.after(self, step: Step) -> Page {
         @nearest_working(-1, calendar)
       }
     }
+    :months_end_to_end(count, calendar) => {
+      page = @after(:months(count))
+      if self == @after(:end_of(:month)).after(:preceding(calendar)) {
+        page.after(:end_of(:month)).after(:preceding(calendar))
+      } else {
+        page.after(:modified_following(calendar))
+      }
+    }
   }
 }
 

@@ -95,6 +95,7 @@ test "the model gives the same dates among holidays, forward and backward" (tria
     target = end else continue
     starts = rule.starts_for(target)
     expect starts.has(start)
+    expect starts.all(found => rule.apply(found) == target)
     for outside in [starts[0].plus_days(-1), starts[starts.size - 1].plus_days(1)] {
       expect model.apply(rule, outside else continue) != target
     }
