@@ -1,5 +1,5 @@
 // Runs each call on a very long rule. A call that took quadratic time wouldn't finish.
-import daterules { Rule, Step }
+import daterules { Rule, Step, WorkingCalendar }
 import time { Date }
 
 data Wrong { what: Text }
@@ -22,6 +22,15 @@ fn main() {
   verify("apply", million.apply(start) == start)
   verify("starts_for", million.starts_for(start) == start.with_day(1).through(start))
   verify("simplified", million.simplified().steps() == [:end_of(:month)])
+
+  // Friday the 29th is the month's last working day, so every step goes to another such day.
+  plain = WorkingCalendar.of("Plain", [:saturday, :sunday], []) else panic("Monday is open")
+  friday = start.with_day(29)
+  ends =
+    repeated([:months_end_to_end(119_999, plain), :months_end_to_end(-119_999, plain)], 500_000)
+  verify("apply, end to end", ends.apply(friday) == friday)
+  verify("starts_for, end to end", ends.starts_for(friday) == friday.through(start))
+  verify("simplified, end to end", ends.simplified().steps() == ends.steps())
 
   // These two take every step from each day of the cycle.
   long = repeated([:next(:friday), :previous(:friday)], 100)

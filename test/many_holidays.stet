@@ -31,9 +31,18 @@ fn there_and_back(count: DayOffset, workdays: WorkingCalendar) -> Rule {
   ])
 }
 
-// These are the slowest steps, since each has to find a month.
+// These steps are slower, since each has to find a month.
 fn by_months(workdays: WorkingCalendar) -> Rule {
   Rule([:modified_following(workdays), :months(1), :modified_following(workdays)])
+}
+
+// These are the slowest, since each also has to find the month's last working day.
+fn end_to_end(workdays: WorkingCalendar) -> Rule {
+  Rule([
+    :months_end_to_end(119_999, workdays),
+    :months_end_to_end(-119_999, workdays),
+    :months_end_to_end(1, workdays),
+  ])
 }
 
 fn main() {
@@ -49,6 +58,7 @@ fn main() {
   // The names differ, so the rules aren't seen to be the same by their spelling.
   renamed = calendar("Renamed", Weekday.all[1..])
   verify_in_time("months", () => by_months(mondays).is_same_as(by_months(renamed)))
+  verify_in_time("end to end", () => end_to_end(mondays).is_same_as(end_to_end(renamed)))
 
   friday = Date { year: 2027, month: 1, day: 8 }
   million = Rule(List.filled(1_000_000, Step.working_days(1, usual)))

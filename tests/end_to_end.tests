@@ -1,6 +1,6 @@
-import daterules { MonthOffset, Rule, Step }
+import daterules { Delay, Delays, MonthOffset, Rule, Step }
 import time
-import ./helpers { calendar_of, date, london, plain }
+import ./helpers { calendar_of, closed_on, date, london, plain }
 
 fn months(count: MonthOffset) -> Step { :months_end_to_end(count, london()) }
 
@@ -80,5 +80,33 @@ test "running backward finds every start through two such steps and a move betwe
   nearby = date("2026-01-01").through(date("2028-12-31")).map(start => (start, rule.apply(start)))
   for target in date("2027-01-01").through(date("2027-12-31")) {
     expect rule.starts_for(target) == nearby.filter(pair => pair.1 == target).map(pair => pair.0)
+  }
+}
+
+test "simplifying keeps two such steps apart, and drops the move after one" {
+  expect Rule([months(1), months(1)]).simplified().apply(date("2027-01-28")) == date("2027-03-31")
+  expect "{Rule([months(3), :modified_following(london())]).simplified()}"
+    == "3 months later, end to end (London)"
+}
+
+test "one month differs from an offset and modified following, and zero months doesn't" {
+  set_time_limit(120s)
+  expect Rule([months(1)]).find_difference(Rule([:months(1), :modified_following(london())]))
+    == date("2000-02-29")
+  expect Rule([months(0)]).is_same_as(Rule([:modified_following(london())]))
+}
+
+test "its holidays count for delays and comparing, in any year" {
+  set_time_limit(120s)
+
+  // With Friday, January 31 closed, the end of November goes to the Thursday.
+  late = Rule([:months_end_to_end(2, closed_on("Late", ["9000-01-31"]))])
+  expect late.find_difference(Rule([:months_end_to_end(2, plain())])) == date("8999-11-29")
+
+  // All of this February is closed, so the end of March goes back to the end of January.
+  february = date("1815-02-01").through(date("1815-02-28"))
+  expect Rule([:months_end_to_end(-1, calendar_of("Early", [], february))]).delays() == Delays {
+    shortest: Delay { days: -59, start: date("1815-03-31") },
+    longest: Delay { days: -28, start: date("2001-02-28") },
   }
 }

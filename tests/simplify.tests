@@ -97,7 +97,8 @@ test "a move to a working day is dropped after any working-day step" {
     :working_days(0, london()),
   ]
 
-  first = each(moves + [:working_days(2, london()), :working_days(-2, london())])
+  counts: List<Step> = [:working_days(2, london()), :working_days(-2, london())]
+  first = each(moves + counts + [:months_end_to_end(3, london()), :months_end_to_end(0, london())])
   expect simplified([first, each(moves)]) == [first]
 }
 
@@ -117,6 +118,12 @@ test "working-day steps that only look as if they'd merge are kept" {
     [:following(cairo()), :following(plain())],
     [:following(closed_on("London", [])), :following(london())],
     [:following(london()), :days(1), :following(london())],
+    [:months_end_to_end(1, london()), :months_end_to_end(1, london())],
+    [:months_end_to_end(1, london()), :months_end_to_end(-1, london())],
+    [:months_end_to_end(1, london()), :working_days(1, london())],
+    [:months_end_to_end(1, plain()), :modified_following(london())],
+    [:following(london()), :months_end_to_end(1, london())],
+    [:months(1), :months_end_to_end(1, london()), :end_of(:month)],
   )
 
   expect simplified(steps) == steps
