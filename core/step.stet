@@ -194,8 +194,26 @@ fn end_to_end(
   count: MonthOffset,
   workdays: WorkingCalendar,
 ) -> Int {
+  claim never panics
+  claim terminates
+  claim result + cycles * cycle_days
+    == exact_move(:months_end_to_end(count, workdays), day + cycles * cycle_days)
+  claim -425 * cycle_days <= result <= 425 * cycle_days
+
   month = month_of(day)
   end = month_start(month + count + 1)
+  proof {
+    calendar.month_of_repeats(day, cycles)
+    calendar.month_start_repeats(month + 1, cycles)
+    calendar.month_start_repeats(month + count + 1, cycles)
+    move_repeats(:months(count), day, cycles)
+    month_reached(:months(count), day + cycles * cycle_days)
+    modified_following_stops_at_month_end(
+      workdays,
+      exact_months_later(day + cycles * cycle_days, count),
+    )
+  }
+
   if day != count_from(month_start(month + 1), cycles, -1, workdays) {
     following = count_from(same_day_in(month, day, count), cycles, 0, workdays)
     if following < end { return following }

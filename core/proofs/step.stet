@@ -6,8 +6,9 @@ pub proof fn follow_in_turn(first: [Step], second: [Step], day: Int) {
   if second.size > 0 { follow_in_turn(first, second[..second.size - 1], day) }
 }
 
-// A later start never leads to an earlier result.
 pub proof fn follow_keeps_order(steps: [Step], earlier: Int, later: Int) {
+  require keeps_order(steps)
+
   claim if earlier <= later { exact_follow(steps, earlier) <= exact_follow(steps, later) }
 
   if steps.last() is some(last) {
@@ -17,7 +18,9 @@ pub proof fn follow_keeps_order(steps: [Step], earlier: Int, later: Int) {
   }
 }
 
-proof fn move_keeps_order(step: Step, earlier: Int, later: Int) {
+pub proof fn move_keeps_order(step: Step, earlier: Int, later: Int) {
+  require step is not :months_end_to_end(_, _)
+
   claim if earlier <= later { exact_move(step, earlier) <= exact_move(step, later) }
 
   spec first = exact_month_of(earlier)
@@ -81,6 +84,55 @@ proof fn following_is_in_month(workdays: WorkingCalendar, day: Int, cycles: Int)
   calendar.day_is_in_one_month(following, exact_month_of(real) + 1)
 }
 
+// Where modified following turns back, it goes to the month's last working day.
+pub proof fn modified_following_stops_at_month_end(workdays: WorkingCalendar, day: Int) {
+  spec month = exact_month_of(day)
+  spec following = exact_following(workdays, day)
+  spec last = exact_last_working_day(workdays, month)
+
+  claim exact_modified_following(workdays, day)
+    == if following < exact_month_start(month + 1) { following } else { last }
+  claim exact_modified_following(workdays, day) <= last
+
+  spec end = exact_month_start(month + 1)
+  following_is_in_month(workdays, day, 0)
+  calendar.day_is_in_its_month(day)
+  working.numbers_are_in_order(workdays, day, day + 1)
+  working.numbers_are_in_order(workdays, day + 1, end)
+  working.a_lower_number_is_earlier(workdays, working.exact_number(workdays, day), end)
+  working.preceding_is_the_latest(workdays, end - 1, following)
+  working.a_day_has_its_number(workdays, working.exact_number(workdays, day))
+}
+
+// Months end to end differs from a month offset and modified following only on a month's last
+// working day. That goes at least as far as it would by those two, and no further than they take
+// any day of a later month.
+pub proof fn last_working_day_stays_in_turn(
+  workdays: WorkingCalendar,
+  count: MonthOffset,
+  day: Int,
+  later: Int,
+) {
+  spec month = exact_month_of(day)
+  spec last = exact_last_working_day(workdays, month + count)
+
+  claim exact_modified_following(workdays, exact_months_later(day, count)) <= last
+  claim if later >= exact_month_start(month + 1) {
+    last <= exact_modified_following(workdays, exact_months_later(later, count))
+  }
+
+  month_reached(:months(count), day)
+  modified_following_stops_at_month_end(workdays, exact_months_later(day, count))
+
+  spec end = exact_month_start(month + count + 1)
+  spec reached = exact_months_later(later, count)
+  month_reached(:months(count), later)
+  calendar.day_is_in_one_month(later, month + 1)
+  calendar.day_is_in_one_month(reached, month + count + 1)
+  working.moves_keep_order(workdays, -1, end, reached + 1)
+  working.no_working_day_is_skipped(workdays, reached, reached)
+}
+
 // Every working-day step lands on the day that has some number.
 pub proof fn lands_on_a_working_day(step: Step, day: Int) {
   claim if calendar_of(step) is some(workdays) {
@@ -93,6 +145,14 @@ pub proof fn lands_on_a_working_day(step: Step, day: Int) {
 
     // A positive count and `preceding` start from the next day.
     working.a_day_has_its_number(workdays, working.exact_number(workdays, day + 1) + count - 1)
+  }
+
+  if step is :months_end_to_end(count, workdays) {
+    spec end = exact_month_start(exact_month_of(day) + count + 1)
+    spec same_day = exact_months_later(day, count)
+    working.a_day_has_its_number(workdays, working.exact_number(workdays, end) - 1)
+    working.a_day_has_its_number(workdays, working.exact_number(workdays, same_day))
+    working.a_day_has_its_number(workdays, working.exact_number(workdays, same_day + 1) - 1)
   }
 }
 
@@ -129,6 +189,9 @@ proof fn move_repeats(step: Step, day: Int, cycles: Int) {
     :end_of(period) => {
       calendar.month_start_repeats(exact_first_month(period, month) + period.months, cycles)
     }
+    :months_end_to_end(count, workdays) => {
+      if not workdays.has_holidays() { end_to_end_repeats(workdays, count, day, cycles) }
+    }
     else => {}
   }
 
@@ -138,6 +201,32 @@ proof fn move_repeats(step: Step, day: Int, cycles: Int) {
     working.moves_repeat(workdays, count, day, weeks)
     working.moves_repeat(workdays, count - 1, day + 1, weeks)
   }
+}
+
+proof fn end_to_end_repeats(workdays: WorkingCalendar, count: MonthOffset, day: Int, cycles: Int) {
+  require not workdays.has_holidays()
+
+  spec step = Step.months_end_to_end(count, workdays)
+  spec shift = cycles * cycle_days
+
+  claim exact_move(step, day + shift) == exact_move(step, day) + shift
+
+  spec month = exact_month_of(day)
+  spec same_day = exact_months_later(day, count)
+  spec weeks = cycles * (cycle_days / 7)
+  calendar.month_of_repeats(day, cycles)
+  calendar.month_start_repeats(month, cycles)
+  calendar.month_start_repeats(month + 1, cycles)
+  calendar.month_start_repeats(month + count, cycles)
+  calendar.month_start_repeats(month + count + 1, cycles)
+  prove exact_months_later(day + shift, count) == same_day + shift
+
+  working.moves_repeat(workdays, -1, exact_month_start(month + 1), weeks)
+  working.moves_repeat(workdays, -1, exact_month_start(month + count + 1), weeks)
+  working.moves_repeat(workdays, 0, same_day, weeks)
+  working.moves_repeat(workdays, -1, same_day + 1, weeks)
+  calendar.month_of_repeats(same_day, cycles)
+  calendar.month_of_repeats(exact_following(workdays, same_day), cycles)
 }
 
 // Steps can be replaced by others that agree with them, wherever they stand.

@@ -94,6 +94,20 @@ pub proof fn no_working_day_is_skipped(workdays: WorkingCalendar, earlier: Int, 
   )
 }
 
+pub proof fn preceding_is_the_latest(workdays: WorkingCalendar, day: Int, other: Int) {
+  spec preceding = exact_preceding(workdays, day)
+
+  claim preceding <= day and exact_is_working(workdays, preceding)
+  claim if other <= day and exact_is_working(workdays, other) { other <= preceding }
+
+  spec number = exact_number(workdays, day + 1) - 1
+  a_day_has_its_number(workdays, number)
+  a_lower_number_is_earlier(workdays, number, day + 1)
+  a_lower_number_is_earlier(workdays, number, other)
+  each_working_day_counts(workdays, other)
+  numbers_are_in_order(workdays, other + 1, day + 1)
+}
+
 pub proof fn moves_repeat(workdays: WorkingCalendar, count: Int, day: Int, weeks: Int) {
   require not workdays.has_holidays()
 
