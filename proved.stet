@@ -160,6 +160,7 @@ pub proof fn a_working_day_is_neither_weekend_nor_holiday(
 pub proof fn a_working_day_step_lands_on_one(
   earlier: Rule,
   count: DayOffset,
+  months: MonthOffset,
   workdays: WorkingCalendar,
   last: Step,
   start: Date,
@@ -168,6 +169,7 @@ pub proof fn a_working_day_step_lands_on_one(
     or last == :following(workdays)
     or last == :preceding(workdays)
     or last == :modified_following(workdays)
+    or last == :months_end_to_end(months, workdays)
 
   claim if earlier.then(Rule([last])).apply(start) is some(end) { workdays.is_working_day(end) }
 
@@ -264,6 +266,87 @@ pub proof fn modified_following_turns_back_at_month_end(workdays: WorkingCalenda
   calendar.date_is_on_the_calendar(time.date_of_epoch_day(reached))
   calendar.dates_fill_whole_months(reached)
   time.date_round_trip_from_day(reached)
+}
+
+spec fn is_last_working_day(workdays: WorkingCalendar, date: Date) -> Bool {
+  workdays.is_working_day(date) and every other: Date {
+    if other.year == date.year and other.month == date.month and other.day > date.day {
+      not workdays.is_working_day(other)
+    }
+  }
+}
+
+// This says what the step gives from every date, in terms of the steps above.
+pub proof fn end_to_end_depends_on_the_last_working_day(
+  count: MonthOffset,
+  workdays: WorkingCalendar,
+  start: Date,
+) {
+  spec end = Rule([:months_end_to_end(count, workdays)]).apply(start)
+
+  claim if is_last_working_day(workdays, start) {
+    end == Rule([:months(count), :end_of(:month), :preceding(workdays)]).apply(start)
+  } else {
+    end == Rule([:months(count), :modified_following(workdays)]).apply(start)
+  }
+
+  spec day = time.epoch_day(start)
+  a_month_has_one_last_working_day(workdays, start)
+  step.month_reached(:months(count), day)
+  prove step.exact_follow([:months(count), :end_of(:month), :preceding(workdays)], day)
+    == step.exact_last_working_day(workdays, calendar.exact_month_of(day) + count)
+}
+
+// A contract that starts on a month's last working day ends on one, and in the right month.
+pub proof fn a_last_working_day_leads_to_another(
+  count: MonthOffset,
+  workdays: WorkingCalendar,
+  start: Date,
+  end: Date,
+) {
+  require is_last_working_day(workdays, start) and is_last_working_day(workdays, end)
+  require (end.year - start.year) * 12 + end.month - start.month == count
+
+  claim Rule([:months_end_to_end(count, workdays)]).apply(start) == end
+
+  calendar.date_is_on_the_calendar(start)
+  calendar.date_is_on_the_calendar(end)
+  a_month_has_one_last_working_day(workdays, start)
+  a_month_has_one_last_working_day(workdays, end)
+  one_step_gives(:months_end_to_end(count, workdays), start, end)
+}
+
+proof fn a_month_has_one_last_working_day(workdays: WorkingCalendar, date: Date) {
+  spec day = time.epoch_day(date)
+  spec month = calendar.exact_month_of(day)
+  spec last = step.exact_last_working_day(workdays, month)
+
+  claim is_last_working_day(workdays, date) == (day == last)
+
+  spec end = calendar.exact_month_start(month + 1) - 1
+  calendar.date_is_on_the_calendar(date)
+  calendar.day_is_in_its_month(day)
+  working.preceding_is_the_latest(workdays, end, day)
+  if day == last {
+    prove every other: Date {
+      if other.year == date.year and other.month == date.month and other.day > date.day {
+        not workdays.is_working_day(other)
+      }
+    } by {
+      calendar.date_is_on_the_calendar(other)
+      calendar.day_is_in_its_month(time.epoch_day(other))
+      working.preceding_is_the_latest(workdays, end, time.epoch_day(other))
+    }
+  } else if day < last {
+    spec other = time.date_of_epoch_day(last)
+    calendar.day_is_in_one_month(last, month)
+    calendar.day_is_in_one_month(last, month + 1)
+    calendar.dates_fill_whole_months(last)
+    time.date_round_trip_from_day(last)
+    calendar.date_is_on_the_calendar(other)
+    prove other.year == date.year and other.month == date.month and other.day > date.day
+    prove workdays.is_working_day(other)
+  }
 }
 
 proof fn one_step_reaches(only: Step, start: Date, end: Date) {
