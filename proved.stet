@@ -312,7 +312,7 @@ pub proof fn a_last_working_day_leads_to_another(
   calendar.date_is_on_the_calendar(start)
   calendar.date_is_on_the_calendar(end)
   a_month_has_one_last_working_day(workdays, start)
-  a_month_has_one_last_working_day(workdays, end)
+  a_month_has_one_last_working_day(workdays, end)  // So it's the one that the step finds.
   one_step_gives(:months_end_to_end(count, workdays), start, end)
 }
 
@@ -325,7 +325,6 @@ proof fn a_month_has_one_last_working_day(workdays: WorkingCalendar, date: Date)
 
   spec end = calendar.exact_month_start(month + 1) - 1
   calendar.date_is_on_the_calendar(date)
-  calendar.day_is_in_its_month(day)
   working.preceding_is_the_latest(workdays, end, day)
   if day == last {
     prove every other: Date {
@@ -339,13 +338,10 @@ proof fn a_month_has_one_last_working_day(workdays: WorkingCalendar, date: Date)
     }
   } else if day < last {
     spec other = time.date_of_epoch_day(last)
-    calendar.day_is_in_one_month(last, month)
     calendar.day_is_in_one_month(last, month + 1)
     calendar.dates_fill_whole_months(last)
-    time.date_round_trip_from_day(last)
     calendar.date_is_on_the_calendar(other)
-    prove other.year == date.year and other.month == date.month and other.day > date.day
-    prove workdays.is_working_day(other)
+    prove workdays.is_working_day(other) and other.day > date.day  // So the date isn't the last.
   }
 }
 

@@ -2,7 +2,7 @@ part of backward
 
 import ../calendar { exact_month_of, exact_month_start }
 import ../step {
-  MonthOffset, exact_modified_following, exact_months_later, follow_in_turn, follow_keeps_order,
+  MonthOffset, exact_modified_following, exact_months_later, follow_keeps_order,
   last_working_day_stays_in_turn, move_keeps_order,
 }
 import ../working { WorkingCalendar, exact_preceding, preceding_is_the_latest }
@@ -12,8 +12,6 @@ proof fn first_step_comes_first(steps: [Step]) {
 
   claim every day: AnyDay {
     exact_follow(steps, day.number) == exact_follow(steps[1..], exact_move(steps[0], day.number))
-  } by {
-    follow_in_turn([steps[0]], steps[1..], day.number)
   }
 }
 

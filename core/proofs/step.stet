@@ -97,7 +97,6 @@ pub proof fn modified_following_stops_at_month_end(workdays: WorkingCalendar, da
   spec end = exact_month_start(month + 1)
   following_is_in_month(workdays, day, 0)
   calendar.day_is_in_its_month(day)
-  working.numbers_are_in_order(workdays, day, day + 1)
   working.numbers_are_in_order(workdays, day + 1, end)
   working.a_lower_number_is_earlier(workdays, working.exact_number(workdays, day), end)
   working.preceding_is_the_latest(workdays, end - 1, following)
@@ -141,6 +140,8 @@ pub proof fn lands_on_a_working_day(step: Step, day: Int) {
 
   if calendar_of(step) is some(workdays) {
     spec count = if step is :working_days(written, _) { written } else { 0 }
+
+    // `following` and the other counts start from the day itself.
     working.a_day_has_its_number(workdays, working.exact_number(workdays, day) + count)
 
     // A positive count and `preceding` start from the next day.
@@ -148,11 +149,12 @@ pub proof fn lands_on_a_working_day(step: Step, day: Int) {
   }
 
   if step is :months_end_to_end(count, workdays) {
-    spec end = exact_month_start(exact_month_of(day) + count + 1)
     spec same_day = exact_months_later(day, count)
-    working.a_day_has_its_number(workdays, working.exact_number(workdays, end) - 1)
+    spec end = exact_month_start(exact_month_of(day) + count + 1)
     working.a_day_has_its_number(workdays, working.exact_number(workdays, same_day))
-    working.a_day_has_its_number(workdays, working.exact_number(workdays, same_day + 1) - 1)
+
+    // Or else it lands on the last working day before the next month.
+    working.a_day_has_its_number(workdays, working.exact_number(workdays, end) - 1)
   }
 }
 
@@ -219,7 +221,6 @@ proof fn end_to_end_repeats(workdays: WorkingCalendar, count: MonthOffset, day: 
   calendar.month_start_repeats(month + 1, cycles)
   calendar.month_start_repeats(month + count, cycles)
   calendar.month_start_repeats(month + count + 1, cycles)
-  prove exact_months_later(day + shift, count) == same_day + shift
 
   working.moves_repeat(workdays, -1, exact_month_start(month + 1), weeks)
   working.moves_repeat(workdays, -1, exact_month_start(month + count + 1), weeks)

@@ -104,7 +104,6 @@ pub proof fn preceding_is_the_latest(workdays: WorkingCalendar, day: Int, other:
   a_day_has_its_number(workdays, number)
   a_lower_number_is_earlier(workdays, number, day + 1)
   a_lower_number_is_earlier(workdays, number, other)
-  each_working_day_counts(workdays, other)
   numbers_are_in_order(workdays, other + 1, day + 1)
 }
 
