@@ -67,10 +67,13 @@ Build a calendar once, as your program runs, and use it in as many steps as you 
 | `:working_days(n, calendar)` | To the nth working day after it, or before it if n is negative. The date itself is never counted, and zero is `:following` |
 | `:following(calendar)`, `:preceding(calendar)` | To the first working day on or after it, or the last on or before it |
 | `:modified_following(calendar)` | Where `:following` does if that's in the same month of the same year, and otherwise where `:preceding` does |
+| `:months_end_to_end(n, calendar)` | From its month's last working day, to the last working day on or before the end of the month n months later or earlier. From any other date, working or not, where `:months(n)` and then `:modified_following` do |
 
 A week starts at `:on_or_before(:monday)`, or whichever day yours begins on. A month's third Wednesday is `[:start_of(:month), :on_or_after(:wednesday), :days(14)]`. A month's last working day is `[:end_of(:month), :preceding(calendar)]`. Each step has its own calendar, so one rule may use several.
 
-Dates are `time.Date`s, of the years 0 to 9999, and one offset can span that whole range. `:days(n)` and `:months(n)` panic in your code if n is any larger, so check a number from outside with `DayOffset.of(n)` or `MonthOffset.of(n)`, which return none instead. A count of working days is a `DayOffset` too.
+**With months end to end, a later start can have an earlier result.** If Monday, May 31 of 2027 is a holiday, one month takes Friday, May 28 to June 30, and Saturday, May 29 to June 29. So the dates that lead to one target may have gaps: for June 30, they're May 28, 30 and 31. Nor is one month twice the same as two months, since the first may happen to land on a last working day.
+
+Dates are `time.Date`s, of the years 0 to 9999, and one offset can span that whole range. `:days(n)` and `:months(n)` panic in your code if n is any larger, so check a number from outside with `DayOffset.of(n)` or `MonthOffset.of(n)`, which return none instead. A count of working days is a `DayOffset` too, and a count of months end to end is a `MonthOffset`.
 
 ## Calls
 | Call | What it returns |
@@ -84,7 +87,7 @@ Dates are `time.Date`s, of the years 0 to 9999, and one offset can span that who
 | `rule.is_same_as(other)` | Whether they agree on every date. Rules have no `==`, so that nobody compares their spelling by mistake |
 | `rule.find_difference(other)` | A date on which they differ, or none if they're the same. One of them may give no date there |
 
-The last three try the 146,097 days of the calendar's 400-year cycle, which takes from 1 ms for each weekday move to 10 ms for each month offset, in both rules if they're compared. If a rule has holidays, they try all 3,652,425 dates instead. That takes 25 times as long, and 0.3 to 0.6 s for each working-day step with 1,000 holidays, whatever its count. The date that they show is then the first such date from 2000-01-01 on, or else the earliest. A holiday that falls on the weekend counts for nothing, here or below.
+The last three try the 146,097 days of the calendar's 400-year cycle, which takes from 1 ms for each weekday move to 10 ms for each month offset, or 20 ms if it's end to end, in both rules if they're compared. If a rule has holidays, they try all 3,652,425 dates instead. That takes 25 times as long, and 0.3 to 0.8 s for each working-day step with 1,000 holidays, whatever its count. The date that they show is then the first such date from 2000-01-01 on, or else the earliest. A holiday that falls on the weekend counts for nothing, here or below.
 
 The other calls take at most a few seconds for a million steps.
 
@@ -95,12 +98,13 @@ These hold for every rule and every date, unless they give a limit.
 - Every call returns. None panics, overflows or loops forever, however long the rule is.
 - Each step gives the date that the table says, by the `time` package's calendar and its weekdays (proved.stet).
 - A working day is one that's neither on the weekend nor a holiday, and only a weekend of all seven days is refused.
-- Each working-day step lands on a working day of its calendar. Moving n working days, where n isn't zero, passes exactly that many, counting the last and not the start.
+- Each working-day step, including months end to end, lands on a working day of its calendar. Moving n working days, where n isn't zero, passes exactly that many, counting the last and not the start.
+- From a month's last working day, n months end to end gives the last working day of the month n months away, whenever that month has one and is in the years 0 to 9999.
 - If a rule's steps give a date when they're applied one at a time, the rule gives that date, before and after simplifying. Likewise, if one rule gives a date, chaining another onto it gives what that other rule gives from there.
 - A rule may also give a date where one of its steps gives none, since only the final result has to be in the years 0 to 9999. The calendar is the same outside them: a rule without holidays gives the same result if it's applied whole 400-year cycles away, up to 9,600 years, and moved back. A rule with holidays needn't, since they don't recur.
 - A rule keeps the steps that it was given, and a chain has those of its parts, in order.
 - A simplified rule gives the same result as the original, on its own or anywhere in a chain, and has no more steps.
-- Running backward lists exactly the dates that lead to the target, each once and in order.
+- Running backward lists exactly the dates that lead to the target, each once and in order. They're consecutive unless the rule has months end to end.
 - Rules called different come with a date on which they differ. Rules called the same agree on every date, and not just on one cycle. One can stand in for the other wherever a chain has a date just before it and just after it. Where the chain leaves the years 0 to 9999, that's only so if neither has holidays, and it moves no date by more than 9,600 years.
 - The shortest and the longest delay each come with a date that has it, and no date has a delay outside them.
 
