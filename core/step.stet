@@ -134,19 +134,21 @@ pub fn follow(steps: [Step], start: DayNumber) -> i128 {
 // No step moves a day further than this, which is 459 cycles.
 pub const longest_move = 1 << 26
 
-// Returns the day that one step leads to, from a day that may be far off the calendar.
-pub fn moved(step: Step, day: i128) -> i128 {
-  require -(1 << 78) <= day <= 1 << 78
+type Distance = Int where -longest_move <= it <= longest_move
+type FarDay = i128 where -(1 << 78) <= it <= 1 << 78
 
+// Returns the day that one step leads to, from a day that may be far off the calendar.
+pub fn moved(step: Step, day: FarDay) -> i128 { day + distance(step, day) }
+
+fn distance(step: Step, day: FarDay) -> Distance {
   claim never panics
   claim terminates
-  claim result == exact_move(step, day)
-  claim day - longest_move <= result <= day + longest_move
+  claim day + result == exact_move(step, day)
 
-  if DayNumber.of(day) is some(in_range) { return move(step, in_range, 0) }
+  if DayNumber.of(day) is some(in_range) { return move(step, in_range, 0) - in_range }
   cycles = Int((day - calendar.first_day).floor_div(cycle_days))
-  shift = i128(cycles) * cycle_days
-  shift + move(step, Int(day - shift), cycles)
+  in_range = Int(day - i128(cycles) * cycle_days)
+  move(step, in_range, cycles) - in_range
 }
 
 // A list has at most 2^48 steps, so this is room enough to follow them forward or backward.
@@ -183,7 +185,7 @@ fn move(step: Step, day: DayNumber, cycles: Cycles) -> Int {
 }
 
 // Returns the same day of another month, or its last if it's too short. `day` is in `month`.
-fn same_day_in(month: Int, day: DayNumber, count: MonthOffset) -> Int {
+inline fn same_day_in(month: Int, day: DayNumber, count: MonthOffset) -> Int {
   same_day = month_start(month + count) + day - month_start(month)
   min(same_day, month_start(month + count + 1) - 1)
 }
