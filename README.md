@@ -89,26 +89,34 @@ Dates are `time.Date`s, of the years 0 to 9999, and one offset can span that who
 
 The last three try the 146,097 days of the calendar's 400-year cycle, which takes from 1 ms for each weekday move to 10 ms for each month offset, or 20 ms if it's end to end, in both rules if they're compared. If a rule has holidays, they try all 3,652,425 dates instead. That takes 25 times as long, and 0.3 to 0.8 s for each working-day step with 1,000 holidays, whatever its count. The date that they show is then the first such date from 2000-01-01 on, or else the earliest. A holiday that falls on the weekend counts for nothing, here or below.
 
-The other calls take at most a few seconds for a million steps.
+The other calls take at most a few seconds for a million steps. There's one known exception: running backward can take minutes if thousands of months end to end leave as many gaps among the starts (REVIEWS.md).
 
 Rules have no saved form for now. Neither a rule, a step nor a calendar can be encoded as `Json` or `Bytes`, so to store one, convert it from a type of your own.
 
 ## What's proved
-These hold for every rule and every date, unless they give a limit.
-- Every call returns. None panics, overflows or loops forever, however long the rule is.
-- Each step gives the date that the table says, by the `time` package's calendar and its weekdays (proved.stet).
+These hold for every rule and every date of the years 0 to 9999, unless they give a limit. The claims are in daterules.stet and proved.stet.
+
+**Steps**
+- Each step gives the date that the table says, by the `time` package's calendar and its weekdays.
 - A working day is one that's neither on the weekend nor a holiday, and only a weekend of all seven days is refused.
-- Each working-day step, including months end to end, lands on a working day of its calendar. Moving n working days, where n isn't zero, passes exactly that many, counting the last and not the start.
-- From a month's last working day, n months end to end gives the last working day of the month n months away, whenever that month has one and is in the years 0 to 9999.
-- If a rule's steps give a date when they're applied one at a time, the rule gives that date, before and after simplifying. Likewise, if one rule gives a date, chaining another onto it gives what that other rule gives from there.
-- A rule may also give a date where one of its steps gives none, since only the final result has to be in the years 0 to 9999. The calendar is the same outside them: a rule without holidays gives the same result if it's applied whole 400-year cycles away, up to 9,600 years, and moved back. A rule with holidays needn't, since they don't recur.
+- Each working-day step, including months end to end, lands on a working day of its calendar.
+- Moving n working days, where n isn't zero, passes exactly that many, counting the last and not the start.
+- From a month's last working day, n months end to end gives the last working day of the month n months away, whenever that month has one.
+
+**Rules**
 - A rule keeps the steps that it was given, and a chain has those of its parts, in order.
+- A rule gives the same date as its steps applied one at a time, and a chain gives the same as its parts.
 - A simplified rule gives the same result as the original, on its own or anywhere in a chain, and has no more steps.
 - Running backward lists exactly the dates that lead to the target, each once and in order. They're consecutive unless the rule has months end to end.
-- Rules called different come with a date on which they differ. Rules called the same agree on every date, and not just on one cycle. One can stand in for the other wherever a chain has a date just before it and just after it. Where the chain leaves the years 0 to 9999, that's only so if neither has holidays, and it moves no date by more than 9,600 years.
+- Rules called different come with a date on which they differ. Rules called the same agree on every date, and not just on one cycle, so either can replace the other in a chain.
 - The shortest and the longest delay each come with a date that has it, and no date has a delay outside them.
+- Every call returns. None panics, overflows or loops forever, however long the rule is.
 
-The proofs take std's claims as given, including the `time` package's. They don't cover running out of memory, or how long a call takes. No rule rests on a check at run time.
+**Less is proved where a rule leaves the years 0 to 9999.** Only its final result has to be in those years, so it may give a date where its steps, applied one at a time, give none.
+- A rule without holidays works the same way out there. If you move a date by whole 400-year cycles, up to 9,600 years, apply the rule and move back, you get the usual result. With holidays you may not, since they don't recur.
+- Two rules that are called the same may give different results in a chain that's outside those years just before or just after them. They can't if neither has holidays, and neither moves a date by more than 9,600 years.
+
+The proofs take the claims of Stet's standard library as given, including the `time` package's. They don't cover running out of memory, or how long a call takes. None of them rests on a check at run time.
 
 ## What's only tested
 - How much simplifying shortens a rule, and how it spells the result.
