@@ -33,3 +33,21 @@ The calls were made from a separate project, and compared with a new model in Py
 - Delays and differences for 128 pairs of rules, 8 of them with holidays, including which date is shown.
 - Simplifying 50,000 rules. A second pass never changed one, and none kept a pair of working-day steps that NOTES.md says is merged or dropped.
 - The 10-second limit, with 1,000 holidays that were scattered, close together or all in a row. The slowest call took 4.7 s. Plainly repetitive rules of a million steps ran backward in at most 2.6 s.
+
+## 2027-01-08, second review, at d96c1e0
+No new bug was found. The code hasn't changed since the review above, so its bug is still open.
+
+### For the owner to decide
+Each of these was seen, and follows from the rules in README.md.
+- **Delays and comparing count the years that a holiday list doesn't cover.** Take a weekend of Saturday and Sunday, with every January 1 from 2000 to 2100 as a holiday. `[:end_of(:year), :working_days(1, calendar)]` always takes at least 2 days in those years, but its shortest delay is given as 1, from 2102-12-31. It's also called different from `[:end_of(:year), :days(2), :following(calendar)]`, first on 2102-01-01. This is the gap that the first review named, but here it affects a user who has listed every holiday that they need. Should these calls take a range of dates?
+- **A chain over two calendars can end on a day that's closed in one of them.** Cairo's weekend is Friday and Saturday. From Friday 2027-01-08, `[:following(london), :following(cairo)]` gives Sunday, January 10, when London is closed. A payment that needs both open takes one calendar with both weekends and both lists. README.md doesn't say so, and no call joins two calendars or returns their holidays.
+- **End of month, then months end to end, may miss the month's end.** In London, `[:end_of(:month), :months_end_to_end(1, london)]` takes 2027-02-10 to March 30 and not March 31, since February 28 is a Sunday. That's what the ticket asks for. With `:preceding(london)` between the two, it gives March 31.
+
+### What was tried
+The calls were made from separate projects that added the package.
+- **Whole years on calendars of a real size,** against a new model in Python. For 400 random rules, `apply`, before and after simplifying, and `starts_for` were compared on 366 days in a row. Two calendars had 111 years of holidays, one with Easter and one closed across each year's end. Delays were compared for three rules without holidays, and two more rules went 20 million years off the calendar and back.
+- **Other ways to run it.** Those answers were the same from `stet build`, from a release, as JavaScript, and in ten runs on threads that shared the calendars.
+- **A user's own proofs.** A program with `must not panic` proved a claim about `simplified` and `starts_for`, and `stet prove deps` passed there.
+- **Ways around the interface.** Rules can't be compared inside a record, a list or a set, or changed through `steps()`. Rules and steps can't be encoded as JSON. An offset that's one too large panics in the caller, as README.md says.
+- **Printing,** with counts of zero and at the limits, names that were empty, not ASCII or had a line break, and a million steps.
+- **The largest calendars,** with every second date or every date a holiday. Delays of three steps took 2.1 s, and so did running a million steps backward to all 3,652,425 dates. Simplifying a million steps took 4 s where a calendar of 18,264 holidays had been built twice.
