@@ -63,6 +63,9 @@ pub fn Rule.apply(self, start: Date) -> Date? {
   Date.from_day_number(try time.DayNumber.of(day))
 }
 
+// This is to refuse a date that a holiday list can't settle. So far, it refuses nothing.
+pub fn Rule.apply_strictly(self, start: Date) -> Date? { @apply(start) }
+
 // Returns the rule that applies this one, and then `later` to its result.
 pub fn Rule.then(self, later: Rule) -> Rule {
   claim never panics

@@ -16,17 +16,22 @@ pub fn plain() -> WorkingCalendar { closed_on("Plain", []) }
 
 pub fn cairo() -> WorkingCalendar { calendar_of("Cairo", [:friday, :saturday], []) }
 
-pub fn london() -> WorkingCalendar {
-  closed_on("London", [
-    "2027-01-01",
-    "2027-03-26",
-    "2027-03-29",
-    "2027-05-03",
-    "2027-05-31",
-    "2027-08-30",
-    "2027-12-27",
-    "2027-12-28",
-  ])
+pub fn london() -> WorkingCalendar { london_with([]) }
+
+pub fn london_with(added: [Str]) -> WorkingCalendar {
+  closed_on(
+    "London",
+    added + [
+      "2027-01-01",
+      "2027-03-26",
+      "2027-03-29",
+      "2027-05-03",
+      "2027-05-31",
+      "2027-08-30",
+      "2027-12-27",
+      "2027-12-28",
+    ],
+  )
 }
 
 // Steps with offsets of any size. There are few, since a test may take them from 146,097 days.
