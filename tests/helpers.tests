@@ -84,8 +84,11 @@ pub type TrialStep =
   | modified_following(Bool)
   | months_end_to_end(SmallMonths, Bool)
 
-pub fn Trial.rule(self) -> Rule {
-  calendars = [@calendar(@first), @calendar(@second)]
+pub fn Trial.rule(self) -> Rule { @rule_with([]) }
+
+// Each calendar also gets those of the added holidays that are outside its listed years.
+pub fn Trial.rule_with(self, added: [Run]) -> Rule {
+  calendars = [@calendar(@first, added), @calendar(@second, added)]
   Rule(@steps.map(step => match step {
     :other(small) => rule_of([small]).steps()[0]
     :working_days(count, which) => Step.working_days(count, calendars[Int(which)])
@@ -98,10 +101,26 @@ pub fn Trial.rule(self) -> Rule {
 
 pub fn Trial.starts(self) -> List<Date> { @dates(Run { from: -20, length: 40 }) }
 
-fn Trial.calendar(self, closures: Closures) -> WorkingCalendar {
-  weekend = closures.weekend.filter(day => day != closures.works_on)
-  calendar_of("Trial", weekend, closures.runs.flat_map(run => @dates(run)))
+// Whether one of the rule's two calendars lists a year.
+pub fn Trial.lists(self, calendar: WorkingCalendar, year: Int) -> Bool {
+  @is_listed(if calendar == @calendar(@first, []) { @first } else { @second }, year)
 }
+
+fn Trial.is_listed(self, closures: Closures, year: Int) -> Bool {
+  weekend = closures.days_off()
+  holidays = @holidays(closures.runs).filter(day => not weekend.has(Weekday.all[day.weekday() - 1]))
+  holidays.is_empty()
+    or (holidays.any(day => day.year <= year) and holidays.any(day => day.year >= year))
+}
+
+fn Trial.calendar(self, closures: Closures, added: [Run]) -> WorkingCalendar {
+  outside = @holidays(added).filter(day => not @is_listed(closures, day.year))
+  calendar_of("Trial", closures.days_off(), @holidays(closures.runs) + outside)
+}
+
+fn Closures.days_off(self) -> List<Weekday> { @weekend.filter(day => day != @works_on) }
+
+fn Trial.holidays(self, runs: [Run]) -> List<Date> { runs.flat_map(run => @dates(run)) }
 
 fn Trial.dates(self, run: Run) -> List<Date> {
   middle = match @place {

@@ -13,6 +13,25 @@ pub fn apply(rule: Rule, start: Date) -> Date? {
   Date.of(page.year, page.month, page.day)
 }
 
+// `lists` says whether a calendar lists a year.
+pub fn apply_strictly(rule: Rule, start: Date, lists: fn(WorkingCalendar, Int) -> Bool) -> Date? {
+  var page = Page { year: start.year, month: start.month, day: start.day }
+  for step in rule.steps() {
+    landed = page.after(step)
+    match step {
+      :working_days(_, calendar) | :months_end_to_end(_, calendar)
+        | :following(calendar) | :preceding(calendar) | :modified_following(calendar) => {
+        if not lists(calendar, page.year) or not lists(calendar, landed.year) { return none }
+      }
+      else => {}
+    }
+
+    page = landed
+  }
+
+  Date.of(page.year, page.month, page.day)
+}
+
 fn Page.after(self, step: Step) -> Page {
   match step {
     :days(count) => {

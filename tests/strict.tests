@@ -1,5 +1,6 @@
 import daterules { Rule, Step }
-import ./helpers { closed_on, date, london, london_with, plain }
+import ./helpers { Run, Trial, closed_on, date, london, london_with, plain }
+import ./model
 
 fn strictly(start: Str, steps: List<Step>) -> Text {
   if Rule(steps).apply_strictly(date(start)) is some(end) { "{end}" } else { "none" }
@@ -50,4 +51,26 @@ test "only a calendar without holidays lists the years outside 0 to 9999" {
   expect strictly("0000-01-01", [:preceding(ends), :days(1)]) == "none"
   expect strictly("0000-01-01", [:months(-48_000), :months(48_000), :following(ends)])
     == "0000-01-04"
+}
+
+test "a strict date stays right whatever holidays are added outside the listed years" (
+  trial: Trial,
+  added: List<Run>,
+) {
+  rule = trial.rule()
+  extended = trial.rule_with(added)
+  for start in trial.starts() {
+    end = rule.apply_strictly(start) else continue
+    expect rule.apply(start) == end
+    expect extended.apply(start) == end and extended.apply_strictly(start) == end
+  }
+}
+
+test "the model refuses the same dates, before and after simplifying" (trial: Trial) {
+  rule = trial.rule()
+  shorter = rule.simplified()
+  for start in trial.starts() {
+    end = model.apply_strictly(rule, start, (calendar, year) => trial.lists(calendar, year))
+    expect rule.apply_strictly(start) == end and shorter.apply_strictly(start) == end
+  }
 }
