@@ -14,6 +14,8 @@ None.
 8. Each working-day step lands on a working day of its calendar. Months end to end is such a step.
 9. Moving n working days, where n isn't zero, passes exactly that many, counting the last and not the start.
 10. From a month's last working day, n months end to end gives the last working day of the month n months away, whenever that month has one.
+11. A strict date is the usual date, and stays right whatever holidays are added before or after a calendar's listed years.
+12. Simplifying never changes a strict answer.
 
 ## Other rules
 - "The next Monday" has a step for each reading. `:next` always moves, and `:on_or_after` stays on a Monday.
@@ -24,7 +26,8 @@ None.
 - Zero working days does what following does. Modified following does what following does if that stays in the same month of the same year, and otherwise what preceding does.
 - From a month's last working day, n months end to end goes to the last working day on or before the end of the month n months away. From any other date, working or not, it's a month offset and then modified following.
 - So a closed day after a month's last working day may have an earlier result than that working day, and the dates that lead to one target may have gaps. Without that step, they're consecutive.
-- A holiday that falls on the weekend counts for nothing, so it doesn't make a rule one that has holidays.
+- A holiday that falls on the weekend counts for nothing, so it doesn't make a rule one that has holidays, or add to the listed years.
+- A calendar without holidays lists even the years outside 0 to 9999, so a rule without holidays gives the same answers strictly.
 - A calendar's name is only for printing. Calendars with the same working days give the same rules, and are one calendar to simplifying, which keeps the earlier step's name.
 - Delays and comparing cover every date, so one holiday in any year counts. With 1,000 holidays and three steps to a rule, they take at most 10 seconds, whatever the counts.
 - Where a rule has holidays, the date that comes with a delay or a difference is the first such date from 2000-01-01 on, or else the earliest. For a difference, it's enough that one of the two has them.

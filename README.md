@@ -41,8 +41,11 @@ fn main() {
   settlement = Rule([:working_days(2, london)])
   Console.print("{settlement}")  // 2 working days later (London)
 
-  settled = settlement.apply(Date { year: 2027, month: 3, day: 25 }) else return
+  settled = settlement.apply_strictly(Date { year: 2027, month: 3, day: 25 }) else return
   Console.print("{settled}")  // 2027-03-31
+
+  refused = settlement.apply_strictly(Date { year: 2028, month: 4, day: 13 }) is none
+  Console.print("{refused}")  // true, since the calendar doesn't list 2028
 
   if settlement.delays() is some(delays) {
     Console.print("{delays.longest.days} from {delays.longest.start}")  // 6 from 2027-03-24
@@ -52,7 +55,11 @@ fn main() {
 
 `WorkingCalendar.of(name, weekend, holidays)` returns none if the weekend has all seven days. Order and repeats don't matter, and the name is only for printing. A working day is one that's neither on the weekend nor a holiday.
 
-**A calendar knows only the holidays that it was given.** A holiday is one date, and doesn't recur. The calendar above takes Christmas 2028 for a working day, and nothing warns you when a rule goes past the last holiday in your list. Outside the years 0 to 9999 the weekend goes on, with no holidays.
+**A calendar knows only the holidays that it was given.** A holiday is one date, and doesn't recur. The calendar above takes Christmas 2028 for a working day. Outside the years 0 to 9999 the weekend goes on, with no holidays.
+
+**For payments, use `apply_strictly`.** A calendar's *listed years* run from the year of its first holiday to the year of its last, and one without holidays lists every year. `apply_strictly` gives no date if any working-day step, including months end to end, starts or lands outside its own calendar's listed years. Otherwise it gives what `apply` does. The other calls go past the end of your list without warning, so two rules that are called the same may be refused on different dates.
+
+**A listed year is taken to be complete,** even one that has no holiday in the list. So give a calendar all the holidays of all those years. The one above has only Easter, and would strictly take December 27, 2027 for a working day.
 
 Build a calendar once, as your program runs, and use it in as many steps as you like, since they share its holidays. It can't be a `const`.
 
@@ -80,6 +87,7 @@ Dates are `time.Date`s, of the years 0 to 9999, and one offset can span that who
 |-|-|
 | `Rule(steps)`, `rule.steps()` | A rule from a list of steps, and its steps |
 | `rule.apply(date)` | The date that it leads to, or none if that's outside the years 0 to 9999 |
+| `rule.apply_strictly(date)` | The same, or none if a working-day step starts or lands outside its calendar's listed years |
 | `rule.then(later)` | One rule that applies both in turn |
 | `rule.simplified()` | A rule that gives the same dates, with steps merged or dropped. It isn't always the shortest possible |
 | `rule.starts_for(target)` | Every date that leads to the target, earliest first |

@@ -17,6 +17,7 @@ import ./core/cycle
 import ./core/scan
 import ./core/simplify
 import ./core/step { exact_follow, follow, has_holidays }
+import ./core/strict
 import ./core/working
 
 pub type Step = step.Step
@@ -63,8 +64,16 @@ pub fn Rule.apply(self, start: Date) -> Date? {
   Date.from_day_number(try time.DayNumber.of(day))
 }
 
-// This is to refuse a date that a holiday list can't settle. So far, it refuses nothing.
-pub fn Rule.apply_strictly(self, start: Date) -> Date? { @apply(start) }
+// Returns what `apply` does, or none if a working-day step starts or lands outside its calendar's
+// listed years. Those run from the year of its first holiday to the year of its last, and a
+// calendar without holidays lists every year.
+pub fn Rule.apply_strictly(self, start: Date) -> Date? {
+  claim never panics
+  claim terminates
+  claim result == @strict_outcome(start)
+
+  if strict.stays_listed(@steps, start.day_number()) { @apply(start) } else { none }
+}
 
 // Returns the rule that applies this one, and then `later` to its result.
 pub fn Rule.then(self, later: Rule) -> Rule {
@@ -147,6 +156,11 @@ pub fn Rule.is_same_as(self, other: Rule) -> Bool {
 pub spec fn Rule.outcome(self, start: Date) -> Date? {
   day = exact_follow(@steps, time.epoch_day(start))
   if first_day <= day <= last_day { time.date_of_epoch_day(day) } else { none }
+}
+
+// What `apply_strictly` returns, likewise.
+pub spec fn Rule.strict_outcome(self, start: Date) -> Date? {
+  if strict.exact_stays_listed(@steps, time.epoch_day(start)) { @outcome(start) } else { none }
 }
 
 spec fn Rule.has_delay(self, delay: Delay) -> Bool {

@@ -32,6 +32,8 @@ pub fn month_of(day: DayNumber) -> NearMonth {
   date.year * 12 + date.month - 1
 }
 
+pub fn year_of(day: DayNumber) -> Int { month_of(day).floor_div(12) }
+
 // Returns the first day of a month.
 pub fn month_start(month: NearMonth) -> NearDay {
   claim never panics
@@ -52,6 +54,8 @@ pub spec fn exact_month_of(day: Int) -> Int {
   date = time.date_of_epoch_day(first_day + elapsed.floor_mod(cycle_days))
   elapsed.floor_div(cycle_days) * cycle_months + date.year * 12 + date.month - 1
 }
+
+pub spec fn exact_year_of(day: Int) -> Int { exact_month_of(day).floor_div(12) }
 
 pub spec fn exact_month_start(month: Int) -> Int {
   opaque

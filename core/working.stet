@@ -5,9 +5,9 @@
 
 part proofs/working
 
-import time { Date }
+import time { Date, DayNumber }
 import ./ascending { count_below, exact_below, never_falls, rises }
-import ./calendar { date_count }
+import ./calendar { date_count, exact_year_of, year_of }
 import ./step { AnyDay, DayOffset, Weekday }
 import ./workweek { Workweek }
 
@@ -26,6 +26,7 @@ type Contents {
   resumes: List<Int>,  // For each holiday, the number of the first working day after it.
 }
   claim rises(@holidays) and @holidays.size <= date_count
+  claim every day in @holidays { calendar.first_day <= day <= calendar.last_day }
   claim every day in @holidays { @week.exact_is_open(day) }
   claim never_falls(@resumes) and @resumes.size == @holidays.size
   claim every at in 0..@holidays.size { @resumes[at] == @week.exact_number(@holidays[at]) - at }
@@ -101,6 +102,25 @@ pub fn WorkingCalendar.name(self) -> Str { @contents.name }
 // Whether any of its holidays closes a day that the weekend leaves open.
 internal fn WorkingCalendar.has_holidays(self) -> Bool { not @contents.holidays.is_empty() }
 
+// Whether a day is in the years from the first holiday's to the last's, or there are no holidays.
+internal fn WorkingCalendar.lists(self, day: i128) -> Bool {
+  claim never panics
+  claim terminates
+  claim result == exact_lists(self, day)
+
+  holidays = @contents.holidays
+  if holidays.is_empty() { return true }
+
+  proof {
+    calendar.dates_fill_whole_months(day)
+    calendar.dates_fill_whole_months(holidays[0])
+    calendar.dates_fill_whole_months(holidays[holidays.size - 1])
+  }
+
+  year = year_of(DayNumber.of(day) else return false)
+  year_of(holidays[0]) <= year <= year_of(holidays[holidays.size - 1])
+}
+
 internal fn WorkingCalendar.has_same_days(self, other: WorkingCalendar) -> Bool {
   claim never panics
   claim terminates
@@ -172,6 +192,14 @@ fn WorkingCalendar.day_numbered(self, number: i128) -> i128 {
 
 pub spec fn exact_is_working(workdays: WorkingCalendar, day: Int) -> Bool {
   workdays.contents.week.exact_is_open(day) and not workdays.contents.holidays.has(day)
+}
+
+pub spec fn exact_lists(workdays: WorkingCalendar, day: Int) -> Bool {
+  holidays = workdays.contents.holidays
+  holidays.size == 0
+    or exact_year_of(holidays[0])
+      <= exact_year_of(day)
+      <= exact_year_of(holidays[holidays.size - 1])
 }
 
 pub spec fn exact_counted(workdays: WorkingCalendar, day: Int, count: Int) -> Int {

@@ -29,6 +29,7 @@ fn main() {
   ends =
     repeated([:months_end_to_end(119_999, plain), :months_end_to_end(-119_999, plain)], 500_000)
   verify("apply, end to end", ends.apply(friday) == friday)
+  verify("apply_strictly", ends.apply_strictly(friday) == friday)
   verify("starts_for, end to end", ends.starts_for(friday) == friday.through(start))
   verify("simplified, end to end", ends.simplified().steps() == ends.steps())
 

@@ -19,8 +19,11 @@ pub fn apply_strictly(rule: Rule, start: Date, lists: fn(WorkingCalendar, Int) -
   for step in rule.steps() {
     landed = page.after(step)
     match step {
-      :working_days(_, calendar) | :months_end_to_end(_, calendar)
-        | :following(calendar) | :preceding(calendar) | :modified_following(calendar) => {
+      :working_days(_, calendar)
+          | :months_end_to_end(_, calendar)
+          | :following(calendar)
+          | :preceding(calendar)
+          | :modified_following(calendar) => {
         if not lists(calendar, page.year) or not lists(calendar, landed.year) { return none }
       }
       else => {}
