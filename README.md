@@ -114,7 +114,7 @@ These hold for every rule and every date of the years 0 to 9999, unless they giv
 **Rules**
 - A rule keeps the steps that it was given, and a chain has those of its parts, in order.
 - A rule gives the same date as its steps applied one at a time, and a chain gives the same as its parts.
-- A simplified rule gives the same result as the original, on its own or anywhere in a chain, and has no more steps.
+- A simplified rule gives the same result as the original, strictly or not, on its own or anywhere in a chain, and has no more steps.
 - Running backward lists exactly the dates that lead to the target, each once and in order. They're consecutive unless the rule has months end to end.
 - Rules called different come with a date on which they differ. Rules called the same agree on every date, and not just on one cycle, so either can replace the other in a chain.
 - The shortest and the longest delay each come with a date that has it, and no date has a delay outside them.

@@ -90,8 +90,11 @@ pub fn Rule.simplified(self) -> Rule {
   claim never panics
   claim terminates
   claim every start: Date { result.outcome(start) == @outcome(start) }
-  claim step.agree(result.steps, @steps)  // They agree off the calendar too, where a chain may go.
+  claim every start: Date { result.strict_outcome(start) == @strict_outcome(start) }
   claim result.steps.size <= @steps.size
+
+  // The same goes off the calendar, where a chain may go.
+  claim step.agree(result.steps, @steps) and strict.are_refused_alike(result.steps, @steps)
 
   Rule { steps: simplify.simplified(@steps) }
 }

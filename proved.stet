@@ -6,6 +6,7 @@ must be proved
 import time { Date }
 import ./core/calendar
 import ./core/step { has_holidays }
+import ./core/strict
 import ./core/working { exact_number }
 import ./daterules { DayOffset, MonthOffset, Period, Rule, Step, Weekday, WorkingCalendar }
 
@@ -420,8 +421,11 @@ pub proof fn a_part_of_a_chain_can_be_simplified(
 ) {
   claim earlier.then(middle.simplified()).then(later).apply(start)
     == earlier.then(middle).then(later).apply(start)
+  claim earlier.then(middle.simplified()).then(later).apply_strictly(start)
+    == earlier.then(middle).then(later).apply_strictly(start)
 
   step.replace_within(earlier.steps(), middle.steps(), middle.simplified().steps(), later.steps())
+  strict.replace_within(earlier.steps(), middle.steps(), middle.simplified().steps(), later.steps())
 }
 
 // The laws above stop where a step leaves the calendar. This one says that it's the same calendar

@@ -2,6 +2,7 @@
 // weekday. Two of those in a row make another, so any run of them can be written in two steps.
 
 import ./step { AnyDay, DayOffset, Step, Weekday, days_since, exact_follow, exact_move }
+import ./strict
 
 // Adds `days`, and then moves 0 to 6 days forward to `weekday`, if there is one.
 pub data Hop { days: Int, weekday: Weekday? }
@@ -52,6 +53,7 @@ fn is_near(days: Int) -> Bool { -(1 << 60) <= days <= 1 << 60 }
 pub fn Hop.steps(self) -> List<Step>? {
   claim never panics
   claim terminates
+  claim if result is some(steps) { strict.has_no_calendar(steps) }
   claim if result is some(steps) {
     every day: AnyDay { exact_follow(steps, day.number) == @exact_move(day.number) }
   }

@@ -4,6 +4,7 @@ part proofs/simplify
 
 import ./hop { Hop }
 import ./step { AnyDay, DayOffset, MonthOffset, Period, Step, agree, calendar_of, exact_follow }
+import ./strict { are_refused_alike, has_no_calendar }
 
 const longest_run = 3
 
@@ -12,12 +13,13 @@ const longest_run = 3
 pub fn simplified(steps: [Step]) -> List<Step> {
   claim never panics
   claim terminates
-  claim agree(result, steps)
+  claim agree(result, steps) and are_refused_alike(result, steps)
   claim result.size <= steps.size
 
   var done = List<Step>(), waiting = steps.reversed()
   while not waiting.is_empty() {
     invariant agree(done + waiting.reversed(), steps)
+    invariant are_refused_alike(done + waiting.reversed(), steps)
     decreases (done.size + waiting.size, waiting.size)
 
     done.push(waiting.remove(waiting.size - 1))
@@ -25,6 +27,7 @@ pub fn simplified(steps: [Step]) -> List<Step> {
 
     // The new steps wait their turn again, since they may combine with the ones before them.
     proof step.replace_within(done[..from], done[from..], shorter, waiting.reversed())
+    proof strict.replace_within(done[..from], done[from..], shorter, waiting.reversed())
     done.truncate(from)
     waiting.append(shorter.reversed())
   }
@@ -38,11 +41,14 @@ fn shorter_ending(steps: [Step]) -> (Int, List<Step>)? {
   claim terminates
   claim if result is some((from, shorter)) { 0 <= from and from + shorter.size < steps.size }
   claim if result is some((from, shorter)) { agree(shorter, steps[from..]) }
+  claim if result is some((from, shorter)) { are_refused_alike(shorter, steps[from..]) }
 
   for size in 1..=min(longest_run, steps.size) {
     from = steps.size - size
     run = steps[from..]
     shorter = as_one_hop(run) else by_months(run) else by_working_days(run) else continue
+    proof strict.only_a_calendar_refuses(run)
+    proof strict.only_a_calendar_refuses(shorter)
     if shorter.size < size { return (from, shorter) }
   }
 
@@ -56,6 +62,7 @@ fn as_one_hop(run: [Step]) -> List<Step>? {
   claim never panics
   claim terminates
   claim if result is some(steps) { agree(steps, run) }
+  claim if result is some(steps) { has_no_calendar(steps) and has_no_calendar(run) }
 
   var total = Hop { days: 0, weekday: none }
   for at, step in run {
@@ -76,6 +83,7 @@ fn by_months(run: [Step]) -> List<Step>? {
   claim never panics
   claim terminates
   claim if result is some(steps) { agree(steps, run) }
+  claim if result is some(steps) { has_no_calendar(steps) and has_no_calendar(run) }
 
   match run {
     [:months(0)] => []
@@ -139,7 +147,7 @@ fn period_of(step: Step) -> Period? {
 fn by_working_days(run: [Step]) -> List<Step>? {
   claim never panics
   claim terminates
-  claim if result is some(steps) { agree(steps, run) }
+  claim if result is some(steps) { agree(steps, run) and are_refused_alike(steps, run) }
 
   [first, last] = run else return none
   workdays = try calendar_of(first)

@@ -1,7 +1,9 @@
 // Finds out whether a result rests only on the years that its calendars list.
 
+part proofs/strict
+
 import time { DayNumber }
-import ./step { Step, calendar_of, exact_follow, exact_move, longest_move, moved }
+import ./step { AnyDay, Step, calendar_of, exact_follow, exact_move, longest_move, moved }
 import ./working { exact_lists }
 
 // Whether each working-day step starts and lands in the listed years of its own calendar.
@@ -38,4 +40,10 @@ pub spec fn exact_stays_listed(steps: [Step], start: Int) -> Bool {
 spec fn is_listed_move(step: Step, day: Int) -> Bool {
   workdays = calendar_of(step) else return true
   exact_lists(workdays, day) and exact_lists(workdays, exact_move(step, day))
+}
+
+pub spec fn are_refused_alike(left: [Step], right: [Step]) -> Bool {
+  every day: AnyDay {
+    exact_stays_listed(left, day.number) == exact_stays_listed(right, day.number)
+  }
 }

@@ -128,6 +128,7 @@ internal fn WorkingCalendar.has_same_days(self, other: WorkingCalendar) -> Bool 
     every day: AnyDay {
       exact_number(self, day.number) == exact_number(other, day.number)
         and exact_day(self, day.number) == exact_day(other, day.number)
+        and exact_lists(self, day.number) == exact_lists(other, day.number)
     }
   }
 

@@ -4,6 +4,7 @@ part of simplify
 
 import ../calendar { exact_month_of }
 import ../step { exact_first_month, exact_move, first_stays_first, month_reached }
+import ../strict { exact_stays_listed }
 import ../working { WorkingCalendar, exact_number }
 
 proof fn inner_boundary_is_forgotten(first: Step, count: MonthOffset, last: Step) {
@@ -148,10 +149,10 @@ proof fn counts_add(
   require total == first + second and first.sign() == second.sign()
   require workdays.has_same_days(later)
 
-  claim agree(
-    [:working_days(total, workdays)],
-    [:working_days(first, workdays), :working_days(second, later)],
-  )
+  spec one = [Step.working_days(total, workdays)]
+  spec two = [Step.working_days(first, workdays), Step.working_days(second, later)]
+
+  claim agree(one, two) and are_refused_alike(one, two)
 
   prove every day: AnyDay {
     exact_move(:working_days(total, workdays), day.number) == exact_move(
@@ -166,6 +167,17 @@ proof fn counts_add(
     working.a_day_has_its_number(workdays, exact_number(workdays, day.number + 1) + first - 1)
     working.each_working_day_counts(workdays, middle)
   }
+
+  // The day between the counts is listed if both ends are, since they go the same way.
+  prove every day: AnyDay {
+    exact_stays_listed(one, day.number) == exact_stays_listed(two, day.number)
+  } by {
+    middle = exact_move(:working_days(first, workdays), day.number)
+    end = exact_move(:working_days(second, later), middle)
+    working.a_count_goes_its_way(workdays, day.number, first)
+    working.a_count_goes_its_way(later, middle, second)
+    working.listed_years_have_no_gaps(workdays, day.number, middle, end)
+  }
 }
 
 proof fn working_day_is_kept(first: Step, last: Step) {
@@ -174,7 +186,7 @@ proof fn working_day_is_kept(first: Step, last: Step) {
     and one.has_same_days(other)
   require last is :working_days(0, _) | :following(_) | :preceding(_) | :modified_following(_)
 
-  claim agree([first], [first, last])
+  claim agree([first], [first, last]) and are_refused_alike([first], [first, last])
 
   prove every day: AnyDay {
     exact_move(last, exact_move(first, day.number)) == exact_move(first, day.number)

@@ -107,6 +107,22 @@ pub proof fn preceding_is_the_latest(workdays: WorkingCalendar, day: Int, other:
   numbers_are_in_order(workdays, other + 1, day + 1)
 }
 
+pub proof fn a_count_goes_its_way(workdays: WorkingCalendar, day: Int, count: Int) {
+  claim (exact_counted(workdays, day, count) < day) == (count < 0)
+
+  a_lower_number_is_earlier(workdays, exact_number(workdays, day) + count, day)
+  a_lower_number_is_earlier(workdays, exact_number(workdays, day + 1) + count - 1, day + 1)
+}
+
+pub proof fn listed_years_have_no_gaps(workdays: WorkingCalendar, one: Int, day: Int, other: Int) {
+  claim if min(one, other) <= day <= max(one, other) {
+    if exact_lists(workdays, one) and exact_lists(workdays, other) { exact_lists(workdays, day) }
+  }
+
+  calendar.months_follow_days(min(one, other), day)
+  calendar.months_follow_days(day, max(one, other))
+}
+
 pub proof fn moves_repeat(workdays: WorkingCalendar, count: Int, day: Int, weeks: Int) {
   require not workdays.has_holidays()
 
