@@ -505,3 +505,15 @@ proof fn agree_off_the_calendar(one: Rule, other: Rule, day: Int) {
   time.date_round_trip_from_day(step.exact_follow(one.steps(), near))
   time.date_round_trip_from_day(step.exact_follow(other.steps(), near))
 }
+
+// A rule may have several calendars, and each step's may gain or lose any days outside its listed
+// years.
+pub proof fn a_strict_date_stays_right(rule: Rule, extended: Rule, start: Date) {
+  require strict.match_where_listed(rule.steps(), extended.steps())
+
+  claim if rule.apply_strictly(start) is some(end) {
+    rule.apply(start) == end and extended.apply(start) == end
+  }
+
+  strict.unlisted_years_change_nothing(rule.steps(), extended.steps(), time.epoch_day(start))
+}

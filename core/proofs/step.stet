@@ -71,7 +71,7 @@ proof fn modified_following_keeps_order(workdays: WorkingCalendar, earlier: Int,
 }
 
 // The next working day is in the same month if it comes before the next month starts.
-proof fn following_is_in_month(workdays: WorkingCalendar, day: Int, cycles: Int) {
+pub proof fn following_is_in_month(workdays: WorkingCalendar, day: Int, cycles: Int) {
   spec real = day + cycles * cycle_days
   spec following = exact_following(workdays, real)
 

@@ -123,6 +123,95 @@ pub proof fn listed_years_have_no_gaps(workdays: WorkingCalendar, one: Int, day:
   calendar.months_follow_days(day, max(one, other))
 }
 
+// A month that isn't listed has no holidays, so it has a working day.
+pub proof fn an_unlisted_month_is_not_skipped(workdays: WorkingCalendar, month: Int) {
+  spec end = calendar.exact_month_start(month + 1) - 1
+
+  claim if exact_lists(workdays, exact_preceding(workdays, end)) { exact_lists(workdays, end) }
+
+  spec week = workdays.contents.week
+  spec holidays = workdays.contents.holidays
+  spec number = week.exact_number(end - 6)
+  spec open = week.exact_day(number)
+  workweek.a_day_has_its_number(week, number)
+  workweek.every_week_has_an_open_day(week, end - 6, open)
+  workweek.each_open_day_counts(week, open)
+  workweek.numbers_are_in_order(week, open + 1, end - 6)
+  prove end - 6 <= open <= end
+
+  preceding_is_the_latest(workdays, end, open)
+  calendar.month_has_its_length(month)
+  calendar.day_is_in_one_month(open, month)
+  calendar.day_is_in_one_month(end, month + 1)
+  calendar.months_follow_days(open, exact_preceding(workdays, end))
+  calendar.months_follow_days(exact_preceding(workdays, end), end)
+  calendar.months_follow_days(open, end)
+  if holidays.has(open) {
+    calendar.months_follow_days(holidays[0], open)
+    calendar.months_follow_days(open, holidays[holidays.size - 1])
+  }
+}
+
+// Whether the other calendar has the same working days in this one's listed years.
+pub spec fn agree_where_listed(workdays: WorkingCalendar, other: WorkingCalendar) -> Bool {
+  every day: AnyDay {
+    if exact_lists(workdays, day.number) {
+      exact_is_working(workdays, day.number) == exact_is_working(other, day.number)
+    }
+  }
+}
+
+pub proof fn listed_days_count_alike(
+  workdays: WorkingCalendar,
+  other: WorkingCalendar,
+  from: Int,
+  to: Int,
+) {
+  require agree_where_listed(workdays, other)
+
+  claim if exact_lists(workdays, from) and exact_lists(workdays, to) {
+    exact_number(workdays, to) - exact_number(workdays, from)
+      == exact_number(other, to) - exact_number(other, from)
+  }
+
+  decreases (to - from).abs()
+
+  if from != to {
+    spec nearer = if from < to { to - 1 } else { to + 1 }
+    listed_days_count_alike(workdays, other, from, nearer)
+    listed_years_have_no_gaps(workdays, from, nearer, to)
+    each_working_day_counts(workdays, min(nearer, to))
+    each_working_day_counts(other, min(nearer, to))
+  }
+}
+
+// A move that starts and lands in listed years lands on the same day of the other calendar.
+pub proof fn listed_moves_are_alike(
+  workdays: WorkingCalendar,
+  other: WorkingCalendar,
+  day: Int,
+  count: Int,
+) {
+  require agree_where_listed(workdays, other) and exact_lists(workdays, day)
+
+  spec counted = exact_counted(workdays, day, count)
+  spec preceding = exact_preceding(workdays, day)
+
+  claim if exact_lists(workdays, counted) { exact_counted(other, day, count) == counted }
+  claim if exact_lists(workdays, preceding) { exact_preceding(other, day) == preceding }
+
+  each_working_day_counts(workdays, day)
+  each_working_day_counts(other, day)
+  spec ahead = if count > 0 { count - 1 + Int(exact_is_working(workdays, day)) } else { count }
+  a_day_has_its_number(workdays, exact_number(workdays, day) + ahead)
+  listed_days_count_alike(workdays, other, day, counted)
+  a_number_has_one_day(other, exact_number(other, day) + ahead, counted)
+
+  a_day_has_its_number(workdays, exact_number(workdays, day + 1) - 1)
+  listed_days_count_alike(workdays, other, day, preceding)
+  a_number_has_one_day(other, exact_number(other, day + 1) - 1, preceding)
+}
+
 pub proof fn moves_repeat(workdays: WorkingCalendar, count: Int, day: Int, weeks: Int) {
   require not workdays.has_holidays()
 
