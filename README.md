@@ -120,6 +120,10 @@ These hold for every rule and every date of the years 0 to 9999, unless they giv
 - The shortest and the longest delay each come with a date that has it, and no date has a delay outside them.
 - Every call returns. None panics, overflows or loops forever, however long the rule is.
 
+**Strict dates**
+- A step is refused exactly when it's a working-day step that starts or lands outside its calendar's listed years, and a chain is refused exactly when one of its parts is. A rule without holidays is never refused.
+- A strict date is the usual date. It's still the usual date whatever holidays are added before or after the listed years, to any of the rule's calendars.
+
 **Less is proved where a rule leaves the years 0 to 9999.** Only its final result has to be in those years, so it may give a date where its steps, applied one at a time, give none.
 - A rule without holidays works the same way out there. If you move a date by whole 400-year cycles, up to 9,600 years, apply the rule and move back, you get the usual result. With holidays you may not, since they don't recur.
 - Two rules that are called the same may give different results in a chain that's outside those years just before or just after them. They can't if neither has holidays, and neither moves a date by more than 9,600 years.
@@ -135,4 +139,4 @@ The proofs take the claims of Stet's standard library as given, including the `t
 - That each call finishes on a very long rule (test/long_rules.stet), and that delays and comparing take at most 10 seconds for three steps and 1,000 holidays (test/many_holidays.stet). The times above were measured by hand.
 - The demo, and the two examples on this page, which test/readme.sh runs in a new project.
 
-The tests also compare the package with a model that walks the calendar a day at a time, and shares no arithmetic with it or with `time`. It does ask the package which dates are working days.
+The tests also compare the package with a model that walks the calendar a day at a time, and shares no arithmetic with it or with `time`. It does ask the package which dates are working days, but not which years are listed.

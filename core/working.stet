@@ -203,6 +203,17 @@ pub spec fn exact_lists(workdays: WorkingCalendar, day: Int) -> Bool {
       <= exact_year_of(holidays[holidays.size - 1])
 }
 
+// The same in terms of what a calendar is built from, where holidays on the weekend don't count.
+pub spec fn is_listed_year(weekend: [Weekday], holidays: [Date], year: Int) -> Bool {
+  (every date in holidays { is_on(weekend, date) })
+    or ((any date in holidays { not is_on(weekend, date) and date.year <= year })
+      and (any date in holidays { not is_on(weekend, date) and date.year >= year }))
+}
+
+spec fn is_on(weekend: [Weekday], date: Date) -> Bool {
+  weekend.has(Weekday.all[date.weekday() - 1])
+}
+
 pub spec fn exact_counted(workdays: WorkingCalendar, day: Int, count: Int) -> Int {
   if count > 0 {
     return exact_day(workdays, exact_number(workdays, day + 1) + count - 1)

@@ -45,6 +45,14 @@ pub proof fn only_a_calendar_refuses(steps: [Step]) {
   if steps.size > 0 { only_a_calendar_refuses(steps[..steps.size - 1]) }
 }
 
+pub proof fn only_holidays_refuse(steps: [Step], start: Int) {
+  require not step.has_holidays(steps)
+
+  claim exact_stays_listed(steps, start)
+
+  if steps.size > 0 { only_holidays_refuse(steps[..steps.size - 1], start) }
+}
+
 // The same step on another calendar.
 pub spec fn on_calendar(step: Step, workdays: WorkingCalendar) -> Step {
   match step {

@@ -114,6 +114,42 @@ pub proof fn a_count_goes_its_way(workdays: WorkingCalendar, day: Int, count: In
   a_lower_number_is_earlier(workdays, exact_number(workdays, day + 1) + count - 1, day + 1)
 }
 
+pub proof fn holidays_give_the_listed_years(
+  name: Str,
+  weekend: [Weekday],
+  holidays: [Date],
+  day: Int,
+) {
+  claim if WorkingCalendar.of(name, weekend, holidays) is some(workdays) {
+    exact_lists(workdays, day) == is_listed_year(weekend, holidays, exact_year_of(day))
+  }
+
+  if WorkingCalendar.of(name, weekend, holidays) is some(workdays) {
+    spec days = workdays.contents.holidays
+    prove every date: Date {
+      days.has(time.epoch_day(date)) == (holidays.has(date) and not is_on(weekend, date))
+    }
+
+    if days.size > 0 {
+      spec first = time.date_of_epoch_day(days[0])
+      spec last = time.date_of_epoch_day(days[days.size - 1])
+      time.date_round_trip_from_day(days[0])
+      time.date_round_trip_from_day(days[days.size - 1])
+      calendar.date_is_on_the_calendar(first)
+      calendar.date_is_on_the_calendar(last)
+      prove holidays.has(first) and not is_on(weekend, first)
+      prove holidays.has(last) and not is_on(weekend, last)
+      prove every date in holidays {
+        is_on(weekend, date) or first.year <= date.year <= last.year
+      } by {
+        calendar.date_is_on_the_calendar(date)
+        calendar.months_follow_days(days[0], time.epoch_day(date))
+        calendar.months_follow_days(time.epoch_day(date), days[days.size - 1])
+      }
+    }
+  }
+}
+
 pub proof fn listed_years_have_no_gaps(workdays: WorkingCalendar, one: Int, day: Int, other: Int) {
   claim if min(one, other) <= day <= max(one, other) {
     if exact_lists(workdays, one) and exact_lists(workdays, other) { exact_lists(workdays, day) }
