@@ -129,6 +129,9 @@ pub fn Rule.delays(self) -> Delays? {
   if has_holidays(@steps) { scan.delays(@steps) } else { cycle.delays(@steps) }
 }
 
+// This is to count only the starts from `first` to `last`. So far, it counts them all.
+pub fn Rule.delays_between(self, _first: Date, _last: Date) -> Delays? { @delays() }
+
 // Returns a date for which the two rules give different results, or none if they agree on every
 // date.
 pub fn Rule.find_difference(self, other: Rule) -> Date? {
@@ -144,6 +147,11 @@ pub fn Rule.find_difference(self, other: Rule) -> Date? {
   } else {
     cycle.find_difference(@steps, other.steps)
   }
+}
+
+// This is to try only the starts from `first` to `last`. So far, it tries them all.
+pub fn Rule.find_difference_between(self, other: Rule, _first: Date, _last: Date) -> Date? {
+  @find_difference(other)
 }
 
 // Whether the two rules agree on every date, however they're written.

@@ -1,0 +1,53 @@
+// Delays and comparing, for the starts from a first date to a last.
+
+import daterules { Delays, Rule, Step, WorkingCalendar }
+import time { Date }
+import ./helpers { calendar_of, date, london }
+
+fn delays(steps: List<Step>, first: Str, last: Str) -> Text {
+  found = Rule(steps).delays_between(date(first), date(last))
+  Delays { shortest, longest } = found else return "none"
+  "{shortest.days} from {shortest.start}, {longest.days} from {longest.start}"
+}
+
+fn difference(left: List<Step>, right: List<Step>, first: Str, last: Str) -> Text {
+  found = Rule(left).find_difference_between(Rule(right), date(first), date(last))
+  if found is some(start) { "{start}" } else { "none" }
+}
+
+// Every January 1 from 2000 to 2100 is a holiday.
+fn new_years() -> WorkingCalendar {
+  holidays = List.filled_by(101, at => Date { year: 2000 + at, month: 1, day: 1 })
+  calendar_of("New Years", [:saturday, :sunday], holidays)
+}
+
+test "starts after the holiday list has ended can be left out" {
+  first_working_day: List<Step> = [:end_of(:year), :working_days(1, new_years())]
+  expect delays(first_working_day, "2000-01-01", "2099-12-31")
+    == "2 from 2000-12-31, 369 from 2020-01-01"
+
+  other: List<Step> = [:end_of(:year), :days(2), :following(new_years())]
+  expect difference(first_working_day, other, "2000-01-01", "2101-12-31") == "none"
+  expect difference(first_working_day, other, "2000-01-01", "2102-01-01") == "2102-01-01"
+}
+
+test "a result counts wherever it lands" {
+  loan = List.filled(360, Step.months_end_to_end(1, london()))
+  expect delays(loan, "2027-01-01", "2027-12-31") == "10956 from 2027-09-30, 10988 from 2027-01-01"
+}
+
+test delays {
+  [:working_days(2, london())], "2027-03-25", "2027-03-25" => "6 from 2027-03-25, 6 from 2027-03-25"
+  [:months(1)], "1999-01-01", "2000-12-31"                 => "28 from 1999-01-31, 31 from 1999-01-01"
+  [:days(1)], "2027-03-26", "2027-03-25"                   => "none"
+  [:days(1)], "9999-12-31", "9999-12-31"                   => "none"
+  [:days(-1)], "0000-01-01", "0000-01-09"                  => "-1 from 0000-01-02, -1 from 0000-01-02"
+}
+
+test difference {
+  [:months(1), :months(1)], [:months(2)], "1999-01-01", "2000-12-31" => "1999-01-29"
+  [:months(1), :months(1)], [:months(2)], "2027-04-01", "2027-04-30" => "none"
+  [:days(1)], [:days(2)], "2027-03-26", "2027-03-25"                 => "none"
+  [:days(1)], [], "9999-12-31", "9999-12-31"                         => "9999-12-31"
+  [:days(1)], [:days(2)], "9999-12-31", "9999-12-31"                 => "none"
+}
