@@ -129,8 +129,31 @@ pub fn Rule.delays(self) -> Delays? {
   if has_holidays(@steps) { scan.delays(@steps) } else { cycle.delays(@steps) }
 }
 
-// This is to count only the starts from `first` to `last`. So far, it counts them all.
-pub fn Rule.delays_between(self, _first: Date, _last: Date) -> Delays? { @delays() }
+// Returns the delays of the starts from `first` to `last`, including both, wherever their results
+// land. Each comes with the earliest of those starts that has it. It returns none if none of them
+// has a result, as when `first` is after `last`.
+pub fn Rule.delays_between(self, first: Date, last: Date) -> Delays? {
+  claim never panics
+  claim terminates
+  claim if result is some(found) {
+    @has_delay(found.shortest)
+      and is_between(found.shortest.start, first, last)
+      and @has_delay(found.longest)
+      and is_between(found.longest.start, first, last)
+  }
+
+  claim every start: Date {
+    if is_between(start, first, last) and @outcome(start) is some(end) {
+      days = time.days_between(start, end)
+      result is some(found)
+        and found.shortest.days <= days <= found.longest.days
+        and (days > found.shortest.days or is_between(found.shortest.start, first, start))
+        and (days < found.longest.days or is_between(found.longest.start, first, start))
+    }
+  }
+
+  @delays()
+}
 
 // Returns a date for which the two rules give different results, or none if they agree on every
 // date.
@@ -149,8 +172,22 @@ pub fn Rule.find_difference(self, other: Rule) -> Date? {
   }
 }
 
-// This is to try only the starts from `first` to `last`. So far, it tries them all.
-pub fn Rule.find_difference_between(self, other: Rule, _first: Date, _last: Date) -> Date? {
+// Returns the earliest start from `first` to `last`, including both, for which the two rules give
+// different results. It returns none if they agree on all of those, as when `first` is after
+// `last`.
+pub fn Rule.find_difference_between(self, other: Rule, first: Date, last: Date) -> Date? {
+  claim never panics
+  claim terminates
+  claim if result is some(start) {
+    is_between(start, first, last) and @outcome(start) != other.outcome(start)
+  }
+
+  claim every start: Date {
+    if is_between(start, first, last) and @outcome(start) != other.outcome(start) {
+      result is some(found) and is_between(found, first, start)
+    }
+  }
+
   @find_difference(other)
 }
 
@@ -176,4 +213,8 @@ pub spec fn Rule.strict_outcome(self, start: Date) -> Date? {
 
 spec fn Rule.has_delay(self, delay: Delay) -> Bool {
   @outcome(delay.start) is some(end) and time.days_between(delay.start, end) == delay.days
+}
+
+spec fn is_between(date: Date, first: Date, last: Date) -> Bool {
+  time.epoch_day(first) <= time.epoch_day(date) <= time.epoch_day(last)
 }

@@ -1,8 +1,9 @@
 // Delays and comparing, for the starts from a first date to a last.
 
-import daterules { Delays, Rule, Step, WorkingCalendar }
+import daterules { Delay, Delays, Rule, Step, WorkingCalendar }
 import time { Date }
-import ./helpers { calendar_of, date, london }
+import ./helpers { SmallSteps, Trial, calendar_of, date, london, rule_of }
+import ./model
 
 fn delays(steps: List<Step>, first: Str, last: Str) -> Text {
   found = Rule(steps).delays_between(date(first), date(last))
@@ -50,4 +51,24 @@ test difference {
   [:days(1)], [:days(2)], "2027-03-26", "2027-03-25"                 => "none"
   [:days(1)], [], "9999-12-31", "9999-12-31"                         => "9999-12-31"
   [:days(1)], [:days(2)], "9999-12-31", "9999-12-31"                 => "none"
+}
+
+test "the model finds the same delays, from the same starts" (trial: Trial) {
+  rule = trial.rule()
+  starts = trial.starts()
+  all = starts.filter_map(start => {
+    Delay { days: time.days_between(start, try model.apply(rule, start)), start }
+  })
+
+  found = rule.delays_between(starts[0], starts[starts.size - 1])
+  expect found?.shortest == all.min_by(delay => (delay.days, delay.start))
+  expect found?.longest == all.min_by(delay => (-delay.days, delay.start))
+}
+
+test "the model finds the same first difference" (trial: Trial, added: SmallSteps) {
+  left = trial.rule()
+  right = rule_of(added).then(left)
+  starts = trial.starts()
+  expect left.find_difference_between(right, starts[0], starts[starts.size - 1])
+    == starts.first_where(start => model.apply(left, start) != model.apply(right, start))
 }
