@@ -16,11 +16,12 @@ None.
 10. From a month's last working day, n months end to end gives the last working day of the month n months away, whenever that month has one.
 11. A strict date is the usual date, and stays right whatever holidays are added before or after a calendar's listed years.
 12. Simplifying never changes a strict answer.
+13. No start in a range has a delay below its shortest or above its longest, and some start in it has each. A difference comes with a start in the range where the rules differ, and with none they agree on all of it.
 
 ## Other rules
 - "The next Monday" has a step for each reading. `:next` always moves, and `:on_or_after` stays on a Monday.
 - Only a rule's final result has to be in the years 0 to 9999. So a chain can give a date where its steps, applied one at a time, give none.
-- Comparing goes by what `apply` returns. So rules that differ only off the calendar are the same, and one rule may give no date where a difference is shown. Rules without holidays can only be the same and yet differ in a chain if they move dates by more than 9,600 years.
+- Delays and comparing go by what `apply` returns, with or without a range, and never by `apply_strictly`. So rules that differ only off the calendar are the same, and one rule may give no date where a difference is shown. Rules without holidays can only be the same and yet differ in a chain if they move dates by more than 9,600 years.
 - A date that has no result has no delay.
 - A working day is neither on its calendar's weekend nor one of its holidays. A holiday is one date, and outside the years 0 to 9999 there's only the weekend. A weekend of all seven days is refused.
 - Zero working days does what following does. Modified following does what following does if that stays in the same month of the same year, and otherwise what preceding does.
@@ -29,9 +30,9 @@ None.
 - A holiday that falls on the weekend counts for nothing, so it doesn't make a rule one that has holidays, or add to the listed years.
 - A calendar without holidays lists even the years outside 0 to 9999, so a rule without holidays gives the same answers strictly.
 - A calendar's name is only for printing. Calendars with the same working days give the same rules, and are one calendar to simplifying, which keeps the earlier step's name.
-- Delays and comparing cover every date, so one holiday in any year counts. With 1,000 holidays and three steps to a rule, they take at most 10 seconds, whatever the counts.
-- Where a rule has holidays, the date that comes with a delay or a difference is the first such date from 2000-01-01 on, or else the earliest. For a difference, it's enough that one of the two has them.
-- Without holidays, that date is the first such date from 2000-01-01 on. If its result would be off the calendar, it's moved by as few 400-year cycles as will bring the result back. For a difference, that's the result of the rule that `find_difference` is called on, or the other's if no cycle will do.
+- Without a range, delays and comparing cover every date, so one holiday in any year counts. With 1,000 holidays and three steps to a rule, they take at most 10 seconds, whatever the counts.
+- Without a range, where a rule has holidays, the date that comes with a delay or a difference is the first such date from 2000-01-01 on, or else the earliest. For a difference, it's enough that one of the two has them.
+- Without a range or holidays, that date is the first such date from 2000-01-01 on. If its result would be off the calendar, it's moved by as few 400-year cycles as will bring the result back. For a difference, that's the result of the rule that `find_difference` is called on, or the other's if no cycle will do.
 - For neighboring steps on one calendar, simplifying adds two counts that are both positive or both negative, and drops a following, preceding, modified following or zero working days that comes after any working-day step. It never adds up months end to end.
 - Simplifying leaves two offsets or counts apart if their sum is too large for one step.
 - Rules, steps and calendars have no saved form.

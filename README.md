@@ -47,7 +47,9 @@ fn main() {
   refused = settlement.apply_strictly(Date { year: 2028, month: 4, day: 13 }) is none
   Console.print("{refused}")  // true, since the calendar doesn't list 2028
 
-  if settlement.delays() is some(delays) {
+  first = Date { year: 2027, month: 1, day: 1 }
+  last = Date { year: 2027, month: 11, day: 30 }
+  if settlement.delays_between(first, last) is some(delays) {
     Console.print("{delays.longest.days} from {delays.longest.start}")  // 6 from 2027-03-24
   }
 }
@@ -94,8 +96,12 @@ Dates are `time.Date`s, of the years 0 to 9999, and one offset can span that who
 | `rule.delays()` | The `shortest` and `longest` delay, each with its `days` and a `start` that has it. A move back is negative. It's none if no date has a result |
 | `rule.is_same_as(other)` | Whether they agree on every date. Rules have no `==`, so that nobody compares their spelling by mistake |
 | `rule.find_difference(other)` | A date on which they differ, or none if they're the same. One of them may give no date there |
+| `rule.delays_between(first, last)` | The delays of just the starts from `first` to `last`. It's none if none of them has a result |
+| `rule.find_difference_between(other, first, last)` | The earliest of those starts on which they differ, or none if they agree on them all |
 
-The last three try the 146,097 days of the calendar's 400-year cycle, which takes from 1 ms for each weekday move to 10 ms for each month offset, or 20 ms if it's end to end, in both rules if they're compared. If a rule has holidays, they try all 3,652,425 dates instead. That takes 25 times as long, and 0.3 to 0.8 s for each working-day step with 1,000 holidays, whatever its count. The date that they show is then the first such date from 2000-01-01 on, or else the earliest. A holiday that falls on the weekend counts for nothing, here or below.
+**With holidays, give a range of starts,** or a delay or a difference may come from a year that you haven't listed. Both ends count, wherever the results land, and the date shown is the earliest in the range that has the delay or the difference. If `first` is after `last`, there are no delays and no difference. Each start is tried, with or without holidays, so the time grows with the range: a year of starts takes 20 ms for a loan of 360 steps.
+
+Without a range, delays and comparing try the 146,097 days of the calendar's 400-year cycle, which takes from 1 ms for each weekday move to 10 ms for each month offset, or 20 ms if it's end to end, in both rules if they're compared. If a rule has holidays, they try all 3,652,425 dates instead. That takes 25 times as long, and 0.3 to 0.8 s for each working-day step with 1,000 holidays, whatever its count. The date that they show is then the first such date from 2000-01-01 on, or else the earliest. A holiday that falls on the weekend counts for nothing, here or below.
 
 The other calls take at most a few seconds for a million steps. There's one known exception: running backward can take minutes if thousands of months end to end leave as many gaps among the starts (REVIEWS.md).
 
@@ -118,6 +124,7 @@ These hold for every rule and every date of the years 0 to 9999, unless they giv
 - Running backward lists exactly the dates that lead to the target, each once and in order. They're consecutive unless the rule has months end to end.
 - Rules called different come with a date on which they differ. Rules called the same agree on every date, and not just on one cycle, so either can replace the other in a chain.
 - The shortest and the longest delay each come with a date that has it, and no date has a delay outside them.
+- For a range of starts, the same goes for just those starts: a difference is found exactly when one of them has it, and both delays are theirs. The date shown is the earliest that will do.
 - Every call returns. None panics, overflows or loops forever, however long the rule is.
 
 **Strict dates**
@@ -133,7 +140,7 @@ The proofs take the claims of Stet's standard library as given, including the `t
 ## What's only tested
 - How much simplifying shortens a rule, and how it spells the result.
 - That a calendar with holidays keeps its weekend outside the years 0 to 9999, and has no holidays there.
-- Which date is chosen as an example of a delay or a difference.
+- Which date is chosen as an example of a delay or a difference, when no range is given.
 - The words that a rule prints as.
 - The limits of `DayOffset` and `MonthOffset`, and that rules have no `==`.
 - That each call finishes on a very long rule (test/long_rules.stet), and that delays and comparing take at most 10 seconds for three steps and 1,000 holidays (test/many_holidays.stet). The times above were measured by hand.

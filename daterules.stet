@@ -152,7 +152,7 @@ pub fn Rule.delays_between(self, first: Date, last: Date) -> Delays? {
     }
   }
 
-  @delays()
+  scan.delays_between(@steps, first.day_number(), last.day_number())
 }
 
 // Returns a date for which the two rules give different results, or none if they agree on every
@@ -188,7 +188,7 @@ pub fn Rule.find_difference_between(self, other: Rule, first: Date, last: Date) 
     }
   }
 
-  @find_difference(other)
+  scan.find_difference_between(@steps, other.steps, first.day_number(), last.day_number())
 }
 
 // Whether the two rules agree on every date, however they're written.

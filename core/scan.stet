@@ -1,19 +1,15 @@
-// Answers questions about every date by trying each one. Rules with holidays need this, since a
-// holiday doesn't come again in the next cycle.
-//
-// The dates take turns from January 1, 2000 to the last one, and then from the first, so that the
-// example that's found first is the one to show.
+// Answers questions about a range of dates by trying each one. Rules with holidays need this for
+// questions about every date too, since a holiday doesn't come again in the next cycle.
 
 import time { Date, DayNumber }
-import ./calendar { date_count, last_day }
+import ./calendar { first_day, last_day }
 import ./cycle {
   Delay, Delays, covers, cycle_start, differ, exact_delay, has_result, occurs, widened,
 }
 import ./step { Step, follow }
 
-type Turn = Int where 0 <= it < date_count
-
-// Returns none if the steps take every date off the calendar.
+// Returns none if the steps take every date off the calendar. An example is from January 1, 2000 on
+// if it can be.
 pub fn delays(steps: [Step]) -> Delays? {
   claim never panics
   claim terminates
@@ -25,19 +21,21 @@ pub fn delays(steps: [Step]) -> Delays? {
     if has_result(steps, start) { covers(result, exact_delay(steps, start)) }
   }
 
+  later = delays_between(steps, cycle_start, last_day)
+  earlier = delays_between(steps, first_day, cycle_start - 1) else return later
+  widened(widened(later, earlier.shortest), earlier.longest)
+}
+
+// Each delay comes with its earliest start. Returns none if no start has a result.
+pub fn delays_between(steps: [Step], first: DayNumber, last: DayNumber) -> Delays? {
+  claim never panics
+  claim terminates
+  claim are_delays_between(result, steps, first, last)
+
   var found: Delays? = none
-  for turn in 0..date_count {
-    invariant if found is some(ends) {
-      occurs(steps, ends.shortest) and occurs(steps, ends.longest)
-    }
+  for day in first..last + 1 {
+    invariant are_delays_between(found, steps, first, day - 1)
 
-    invariant every start: Date {
-      if turn_of(start) < turn and has_result(steps, start) {
-        covers(found, exact_delay(steps, start))
-      }
-    }
-
-    day = day_at(turn)
     end = end_from(steps, day) else continue
     found = widened(found, Delay { days: end - day, start: Date.from_day_number(day) })
   }
@@ -45,7 +43,8 @@ pub fn delays(steps: [Step]) -> Delays? {
   found
 }
 
-// Returns a date for which two lists of steps give different results, if there is one.
+// Returns a date for which two lists of steps give different results, if there is one. It's from
+// January 1, 2000 on if it can be.
 pub fn find_difference(left: [Step], right: [Step]) -> Date? {
   claim never panics
   claim terminates
@@ -54,28 +53,67 @@ pub fn find_difference(left: [Step], right: [Step]) -> Date? {
     every start: Date { not differ(left, right, start) }
   }
 
+  find_difference_between(left, right, cycle_start, last_day)
+    else find_difference_between(left, right, first_day, cycle_start - 1)
+}
+
+// Returns the earliest start for which two lists of steps give different results, if there is one.
+pub fn find_difference_between(
+  left: [Step],
+  right: [Step],
+  first: DayNumber,
+  last: DayNumber,
+) -> Date? {
+  claim never panics
+  claim terminates
+  claim if result is some(start) {
+    is_between(start, first, last) and differ(left, right, start)
+  }
+
+  claim every start: Date {
+    if is_between(start, first, last) and differ(left, right, start) {
+      result is some(found) and time.epoch_day(found) <= time.epoch_day(start)
+    }
+  }
+
   if left == right { return none }
-  for turn in 0..date_count {
+  for day in first..last + 1 {
     invariant every start: Date {
-      if turn_of(start) < turn { not differ(left, right, start) }
+      if is_between(start, first, day - 1) { not differ(left, right, start) }
     }
 
-    day = day_at(turn)
     if end_from(left, day) != end_from(right, day) { return Date.from_day_number(day) }
   }
 
   none
 }
 
-fn day_at(turn: Turn) -> DayNumber {
-  day = cycle_start + turn
-  if day <= last_day { day } else { day - date_count }
-}
-
 // Returns none if the steps end off the calendar.
 fn end_from(steps: [Step], day: DayNumber) -> DayNumber? { DayNumber.of(follow(steps, day)) }
 
-spec fn turn_of(date: Date) -> Int {
-  day = time.epoch_day(date)
-  if day >= cycle_start { day - cycle_start } else { day - cycle_start + date_count }
+// The claims above are written in terms of these definitions.
+
+// Both delays are real ones, they enclose all the others, and no earlier start has either.
+spec fn are_delays_between(found: Delays?, steps: [Step], first: Int, last: Int) -> Bool {
+  ends = found else return every start: Date {
+    not (is_between(start, first, last) and has_result(steps, start))
+  }
+
+  occurs(steps, ends.shortest)
+    and is_between(ends.shortest.start, first, last)
+    and occurs(steps, ends.longest)
+    and is_between(ends.longest.start, first, last)
+    and every start: Date {
+      if is_between(start, first, last) and has_result(steps, start) {
+        day = time.epoch_day(start)
+        days = exact_delay(steps, start)
+        covers(found, days)
+          and (days > ends.shortest.days or time.epoch_day(ends.shortest.start) <= day)
+          and (days < ends.longest.days or time.epoch_day(ends.longest.start) <= day)
+      }
+    }
+}
+
+spec fn is_between(date: Date, first: Int, last: Int) -> Bool {
+  first <= time.epoch_day(date) <= last
 }

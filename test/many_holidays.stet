@@ -11,8 +11,8 @@ fn verify(what: Str, holds: Bool) {
 }
 
 // This goes by CPU time, since other scripts run beside this one.
-fn verify_in_time(what: Str, holds: concurrent fn() -> Bool) {
-  verify(what, tasks.isolated(limits: tasks.Limits { cpu: :total(10s) }, holds))
+fn verify_in_time(what: Str, holds: concurrent fn() -> Bool, limit: Duration = 10s) {
+  verify(what, tasks.isolated(limits: tasks.Limits { cpu: :total(limit) }, holds))
 }
 
 // The holidays are Mondays, about ten years apart.
@@ -61,6 +61,10 @@ fn main() {
   verify_in_time("end to end", () => end_to_end(mondays).is_same_as(end_to_end(renamed)))
 
   friday = Date { year: 2027, month: 1, day: 8 }
+  loan = Rule(List.filled(360, Step.months_end_to_end(1, usual)))
+  a_year_on = Date { year: 2028, month: 1, day: 7 }
+  verify_in_time("loan", () => loan.delays_between(friday, a_year_on) is not none, limit: 1s)
+
   million = Rule(List.filled(1_000_000, Step.working_days(1, usual)))
   target = Rule([:working_days(1_000_000, usual)]).apply(friday) else panic("that's a date")
   verify("apply", million.apply(friday) == target)
