@@ -31,6 +31,7 @@ None.
 - A calendar without holidays lists even the years outside 0 to 9999, so a rule without holidays gives the same answers strictly.
 - A calendar's name is only for printing. Calendars with the same working days give the same rules, and are one calendar to simplifying, which keeps the earlier step's name.
 - Without a range, delays and comparing cover every date, so one holiday in any year counts. With 1,000 holidays and three steps to a rule, they take at most 10 seconds, whatever the counts.
+- Running 8,000 steps backward to starts with 4,000 gaps takes under 10 seconds, and twice the steps and gaps take no more than about four times as long.
 - Without a range, where a rule has holidays, the date that comes with a delay or a difference is the first such date from 2000-01-01 on, or else the earliest. For a difference, it's enough that one of the two has them.
 - Without a range or holidays, that date is the first such date from 2000-01-01 on. If its result would be off the calendar, it's moved by as few 400-year cycles as will bring the result back. For a difference, that's the result of the rule that `find_difference` is called on, or the other's if no cycle will do.
 - For neighboring steps on one calendar, simplifying adds two counts that are both positive or both negative, and drops a following, preceding, modified following or zero working days that comes after any working-day step. It never adds up months end to end.

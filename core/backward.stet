@@ -1,7 +1,7 @@
 // Runs steps backward, from the last to the first, and keeps the set of days that lead to the
 // target from there.
 //
-// A set is kept as its edges, in any order. Those are the first day of each run of days that it
+// A set is kept as its edges, earliest first. Those are the first day of each run of days that it
 // has, and the day after the last. So it has a day if an odd number of edges are on or before it.
 
 part proofs/backward
@@ -25,6 +25,7 @@ pub fn starts_for(steps: [Step], target: DayNumber) -> List<Date> {
 
   var edges: List<i128> = [target, target + 1]
   for at, step in reverse steps {
+    invariant rises(edges)
     invariant edges.size % 2 == 0 and are_within(edges, (steps.size - at + 1) * longest_step_back)
     invariant every day: AnyDay {
       has_day(edges, day.number) == (exact_follow(steps[at..], day.number) == target)
@@ -46,7 +47,7 @@ fn edges_before(step: Step, edges: [i128]) -> List<i128> {
 
   claim never panics
   claim terminates
-  claim result.size % 2 == edges.size % 2
+  claim result.size % 2 == edges.size % 2 and rises(result)
   claim every day: AnyDay {
     has_day(result, day.number) == has_day(edges, exact_move(step, day.number))
   }
@@ -57,6 +58,8 @@ fn edges_before(step: Step, edges: [i128]) -> List<i128> {
 
   var before = List<i128>()
   for at, edge in edges {
+    invariant rises(before)
+
     // A day is flipped once for each edge that it reaches.
     invariant every day: AnyDay {
       has_day(before, day.number) == has_day(edges[..at], exact_move(step, day.number))
@@ -74,11 +77,12 @@ fn edges_before(step: Step, edges: [i128]) -> List<i128> {
 
 // Flips each day that the step takes to the edge or beyond.
 fn flip_days_that_reach(edit edges: List<i128>, step: Step, edge: i128) {
+  proved require rises(edges)
   require -(1 << 77) <= edge <= 1 << 77
 
   claim never panics
   claim terminates
-  claim edges.size % 2 != (old edges).size % 2
+  claim edges.size % 2 != (old edges).size % 2 and rises(edges)
   claim every day: AnyDay {
     has_day(edges, day.number)
       == (has_day(old edges, day.number) != (exact_move(step, day.number) >= edge))
@@ -107,16 +111,26 @@ fn flip_days_that_reach(edit edges: List<i128>, step: Step, edge: i128) {
 
 // From this day on, adds the days that the set lacks and removes those that it has.
 fn flip_from(edit edges: List<i128>, first: i128) {
+  proved require rises(edges)
+
   claim never panics
   claim terminates
-  claim edges.size % 2 != (old edges).size % 2
+  claim edges.size % 2 != (old edges).size % 2 and rises(edges)
   claim every day: AnyDay {
     has_day(edges, day.number) == (has_day(old edges, day.number) != (day.number >= first))
   }
 
   claim every kept in edges { (old edges).has(kept) or kept == first }
 
-  if edges.find(first) is some(at) { edges.swap_remove(at) } else { edges.push(first) }
+  // A step only takes days out of order within a month, so the place is at the end or close to it.
+  var at = edges.size
+  while at > 0 and edges[at - 1] >= first {
+    invariant every later in at..edges.size { edges[later] >= first }
+
+    at -= 1
+  }
+
+  if edges.get(at) == first { _ = edges.remove(at) } else { edges.insert(at, first) }
 }
 
 // Returns the first day that the step takes to the edge or beyond. Every later day gets there too.
@@ -165,24 +179,26 @@ fn first_to_reach(step: Step, edge: i128) -> i128 {
 
 // Lists the days of a set that are on the calendar, earliest first.
 fn dates_in(edges: [i128]) -> List<Date> {
-  proved require edges.size % 2 == 0
+  proved require edges.size % 2 == 0 and rises(edges)
 
   claim never panics
   claim terminates
   claim is_in_order(result)
-  claim every date: Date { result.has(date) == has_day(edges, time.epoch_day(date)) } by {
-    days_are_between_edges(edges, time.epoch_day(date))
-  }
+  claim every date: Date { result.has(date) == has_day(edges, time.epoch_day(date)) }
 
-  first = max(edges.min() else return [], first_day)
-  end = min(edges.max() else return [], last_day + 1)
-  if first >= end { return [] }
+  var dates = List<Date>()
+  for run in 0..edges.size / 2 {
+    invariant is_in_order(dates)
+    invariant every date in dates { run > 0 and time.epoch_day(date) < edges[2 * run - 1] }
+    invariant every date: Date {
+      dates.has(date) == has_day(edges[..2 * run], time.epoch_day(date))
+    }
 
-  var dates = Date.from_day_number(Int(first)).through(Date.from_day_number(Int(end - 1)))
-
-  // Two edges make one run, which has no gaps to take out.
-  if edges.size != 2 {
-    dates.retain(date => edges.count(edge => edge <= date.day_number()) % 2 == 1)
+    first = max(edges[2 * run], first_day)
+    end = min(edges[2 * run + 1], last_day + 1)
+    if first < end {
+      dates.append(Date.from_day_number(Int(first)).through(Date.from_day_number(Int(end - 1))))
+    }
   }
 
   dates
@@ -191,6 +207,12 @@ fn dates_in(edges: [i128]) -> List<Date> {
 // The claims above are written in terms of these definitions.
 
 spec fn has_day(edges: [i128], day: Int) -> Bool { edges.count(edge => edge <= day) % 2 == 1 }
+
+spec fn rises(edges: [i128]) -> Bool {
+  every j in 0..edges.size {
+    every i in 0..j { edges[i] < edges[j] }
+  }
+}
 
 spec fn are_within(edges: [i128], limit: Int) -> Bool {
   every edge in edges { -limit <= edge <= limit }

@@ -54,18 +54,6 @@ proof fn only_one_earlier_day_reaches(
   }
 }
 
-proof fn days_are_between_edges(edges: [i128], day: Int) {
-  require edges.size % 2 == 0
-
-  claim if has_day(edges, day) {
-    (any edge in edges { edge <= day }) and (any edge in edges { edge > day })
-  }
-
-  claim if edges.size == 2 {
-    has_day(edges, day) == ((edges[0] <= day) != (edges[1] <= day))
-  }
-}
-
 // The day after one start is no further on than the next start, so it leads to the target too.
 proof fn starts_have_no_gaps(starts: [Date], steps: [Step], target: Int) {
   require keeps_order(steps) and lists_starts(starts, steps, target) and is_in_order(starts)
