@@ -1,10 +1,15 @@
 // Times the calls that try every date, with 1,000 holidays and the largest counts, and runs the
 // others on a very long rule with the same calendar.
-import daterules { DayOffset, Rule, Step, Weekday, WorkingCalendar }
+import daterules { DayOffset, MonthOffset, Rule, Step, Weekday, WorkingCalendar }
+import random
 import tasks
 import time { Date }
+import unix
 
 data Wrong { what: Text }
+
+// Comparing takes about 36 of these, and it missed its limit at 64. See `verify_with_room`.
+const most_calls = 55
 
 fn verify(what: Str, holds: Bool) {
   if not holds { fail Wrong { what } }
@@ -45,7 +50,60 @@ fn end_to_end(workdays: WorkingCalendar) -> Rule {
   ])
 }
 
+// In nanoseconds.
+fn cpu_time(what: Str, holds: fn() -> Bool) -> Int {
+  before = unix.Process.read_clock(:thread)
+  verify(what, holds())
+  unix.Process.read_clock(:thread) - before
+}
+
+// A comparison that keeps to 10 seconds here may not on a busy machine, so this also measures it in
+// calls of `is_working_day` for each date. The machine's speed may change, so it gets three tries.
+fn verify_with_room(what: Str, workdays: WorkingCalendar, dates: [Date], holds: fn() -> Bool) {
+  for _ in 0..3 {
+    unit = cpu_time(what, () => dates.count(date => workdays.is_working_day(date)) > 0)
+    taken = cpu_time(what, holds)
+    verify(what, taken <= 10_000_000_000)
+    Console.print("{what}: {taken / 1_000_000} ms, or {taken / unit} calls for each date")
+    if taken <= most_calls * unit { return }
+  }
+
+  fail Wrong { what }
+}
+
+fn on_weekdays(name: Str, holidays: [Date]) -> WorkingCalendar {
+  WorkingCalendar.of(name, [:saturday, :sunday], holidays) else panic("Monday is open")
+}
+
+// Picks 1,000 different weekdays.
+fn scattered_over(dates: [Date]) -> List<Date> {
+  var rng = random.new(2027), weekdays = dates.filter(date => date.weekday() <= 5)
+  rng.shuffle(edit weekdays)
+  copy weekdays[..1000]
+}
+
+fn roll_over(counts: [MonthOffset], workdays: WorkingCalendar) -> Rule {
+  Rule(counts.map(count => Step.months_end_to_end(count, workdays)))
+}
+
+fn compare_among_scattered_holidays() {
+  dates = Date { year: 0, month: 1, day: 1 }.through(Date { year: 9999, month: 12, day: 31 })
+  holidays = scattered_over(dates)
+  ours = on_weekdays("Ours", holidays)
+  rule = roll_over([1, 3, -6], ours)
+  renamed = on_weekdays("Renamed", holidays)
+  verify_with_room("renamed", ours, dates, () => rule.is_same_as(roll_over([1, 3, -6], renamed)))
+
+  // The year 1999 is the last to be tried, and no later start reaches back as far as this.
+  theirs = on_weekdays("Theirs", holidays + [Date { year: 1999, month: 10, day: 15 }])
+  verify_with_room("one holiday apart", ours, dates, () => {
+    rule.find_difference(roll_over([1, 3, -6], theirs))?.year == 1999
+  })
+}
+
 fn main() {
+  compare_among_scattered_holidays()
+
   usual = calendar("Usual", [:saturday, :sunday])
   mondays = calendar("Mondays", Weekday.all[1..])
 
