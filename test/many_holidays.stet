@@ -99,6 +99,23 @@ fn compare_among_scattered_holidays() {
   verify_with_room("one holiday apart", ours, dates, () => {
     rule.find_difference(roll_over([1, 3, -6], theirs))?.year == 1999
   })
+
+  // The same goes for any counts and weekend. Small counts stay among the holidays, which is
+  // slowest.
+  var rng = random.new(1999)
+  for days_off in [0, 2, 4] {
+    var weekdays = copy Weekday.all
+    rng.shuffle(edit weekdays)
+    counts = List.filled_by(3, _ => MonthOffset(rng.below(241) - 120))
+    (one, other) = (
+      WorkingCalendar.of("One", weekdays[..days_off], holidays) else panic("three days are open"),
+      WorkingCalendar.of("Other", weekdays[..days_off], holidays) else panic("three days are open"),
+    )
+
+    verify_with_room("{counts} with {days_off} days off", ours, dates, () => {
+      roll_over(counts, one).is_same_as(roll_over(counts, other))
+    })
+  }
 }
 
 fn main() {
