@@ -17,6 +17,21 @@ pub fn count_below(numbers: [Int], limit: i128) -> Size {
   numbers.partition_point(number => number < narrow)
 }
 
+// Does the same, with no search if the guess is right.
+pub fn count_below_from_guess(numbers: [Int], limit: i128, guess: Size) -> Size {
+  proved require never_falls(numbers)
+  require guess <= numbers.size
+
+  claim never panics
+  claim terminates
+  claim result == exact_below(numbers, limit)
+
+  proof lower_ones_come_first(numbers, limit)
+  is_too_high = guess > 0 and numbers[guess - 1] >= limit
+  is_too_low = guess < numbers.size and numbers[guess] < limit
+  if is_too_high or is_too_low { count_below(numbers, limit) } else { guess }
+}
+
 pub spec fn exact_below(numbers: [Int], limit: Int) -> Int {
   opaque
 

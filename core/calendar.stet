@@ -41,8 +41,24 @@ pub fn month_start(month: NearMonth) -> NearDay {
   claim result == exact_month_start(month)
 
   in_cycle = month.floor_mod(cycle_months)
-  first = Date { year: in_cycle / 12, month: in_cycle % 12 + 1, day: 1 }
-  month.floor_div(cycle_months) * cycle_days + first.day_number()
+  proof month_start_repeats(in_cycle, month.floor_div(cycle_months))
+  month.floor_div(cycle_months) * cycle_days + first_cycle.starts[in_cycle]
+}
+
+// Looking up a month's first day is much faster than working it out.
+const first_cycle = Cycle.new()
+
+type InCycle = Int where first_day <= it < first_day + cycle_days
+
+type Cycle { starts: List<InCycle> } where starts.size == cycle_months
+  claim every month, start in @starts { start == exact_month_start(month) }
+
+fn Cycle.new() -> Cycle {
+  Cycle {
+    starts: List.filled_by(cycle_months, month => {
+      Date { year: month / 12, month: month % 12 + 1, day: 1 }.day_number()
+    }),
+  }
 }
 
 // Claims use the exact_ functions, whose numbers can't overflow.

@@ -6,7 +6,7 @@
 part proofs/working
 
 import time { Date, DayNumber }
-import ./ascending { count_below, exact_below, never_falls, rises }
+import ./ascending { count_below, count_below_from_guess, exact_below, never_falls, rises }
 import ./calendar { date_count, exact_year_of, year_of }
 import ./step { AnyDay, DayOffset, Weekday }
 import ./workweek { Workweek }
@@ -160,33 +160,15 @@ internal fn WorkingCalendar.distance(self, day: i128, count: DayOffset) -> Int {
   claim day + result == exact_counted(self, day, count)
   claim -15 * date_count <= result <= 15 * date_count
 
-  number = if count > 0 { @number_from(day + 1) + count - 1 } else { @number_from(day) + count }
+  (from, ahead) = if count > 0 { (day + 1, count - 1) } else { (day, count) }
+  before = count_below(@contents.holidays, from)
+  number = @contents.week.number_from(from) - before + ahead
+
+  // Most moves pass no holiday.
+  passed = count_below_from_guess(@contents.resumes, number + 1, before)
   proof each_working_day_counts(self, day)
   proof a_move_has_a_limit(self, number, day)
-  Int(@day_numbered(number) - day)
-}
-
-// Returns the number of the first working day on or after this one.
-fn WorkingCalendar.number_from(self, day: i128) -> i128 {
-  require -(1 << 90) <= day <= 1 << 90
-
-  claim never panics
-  claim terminates
-  claim result == exact_number(self, day)
-  claim -(1 << 91) <= result <= 1 << 91
-
-  @contents.week.number_from(day) - count_below(@contents.holidays, day)
-}
-
-// Returns the working day that has this number.
-fn WorkingCalendar.day_numbered(self, number: i128) -> i128 {
-  require -(1 << 92) <= number <= 1 << 92
-
-  claim never panics
-  claim terminates
-  claim result == exact_day(self, number)
-
-  @contents.week.day_numbered(number + count_below(@contents.resumes, number + 1))
+  Int(@contents.week.day_numbered(number + passed) - day)
 }
 
 // Claims use the exact_ functions, whose numbers can't overflow.
