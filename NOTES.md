@@ -29,7 +29,8 @@ None.
 - So a closed day after a month's last working day may have an earlier result than that working day, and the dates that lead to one target may have gaps. Without that step, they're consecutive.
 - A holiday that falls on the weekend counts for nothing, so it doesn't make a rule one that has holidays, or add to the listed years.
 - A calendar without holidays lists even the years outside 0 to 9999, so a rule without holidays gives the same answers strictly.
-- A calendar's name is only for printing. Calendars with the same working days give the same rules, and are one calendar to simplifying, which keeps the earlier step's name.
+- A calendar's name never changes a date, or whether two rules are the same. But two calendars that differ only in name are unequal, and so are their steps.
+- Calendars with the same working days give the same rules, and are one calendar to simplifying, which keeps the earlier step's name.
 - Without a range, delays and comparing cover every date, so one holiday in any year counts. With 1,000 holidays and three steps to a rule, they take at most 10 seconds, whatever the counts.
 - Running 8,000 steps backward to starts with 4,000 gaps takes under 10 seconds, and twice the steps and gaps take no more than about four times as long.
 - Without a range, where a rule has holidays, the date that comes with a delay or a difference is the first such date from 2000-01-01 on, or else the earliest. For a difference, it's enough that one of the two has them.

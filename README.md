@@ -55,7 +55,9 @@ fn main() {
 }
 ```
 
-`WorkingCalendar.of(name, weekend, holidays)` returns none if the weekend has all seven days. Order and repeats don't matter, and the name is only for printing. A working day is one that's neither on the weekend nor a holiday.
+`WorkingCalendar.of(name, weekend, holidays)` returns none if the weekend has all seven days. Order and repeats don't matter. A working day is one that's neither on the weekend nor a holiday.
+
+A calendar's name never changes a date, or whether two rules are the same. But it's printed, and it counts for `==`: two calendars that differ only in name are unequal, and so are their steps.
 
 **A calendar knows only the holidays that it was given.** A holiday is one date, and doesn't recur. The calendar above takes Christmas 2028 for a working day. Outside the years 0 to 9999 the weekend goes on, with no holidays.
 
@@ -115,6 +117,7 @@ These hold for every rule and every date of the years 0 to 9999, unless they giv
 **Steps**
 - Each step gives the date that the table says, by the `time` package's calendar and its weekdays.
 - A working day is one that's neither on the weekend nor a holiday, and only a weekend of all seven days is refused.
+- Renaming a rule's calendars changes none of its dates, strictly or not, and the two rules are the same.
 - Each working-day step, including months end to end, lands on a working day of its calendar.
 - Moving n working days, where n isn't zero, passes exactly that many, counting the last and not the start.
 - From a month's last working day, n months end to end gives the last working day of the month n months away, whenever that month has one.
@@ -143,7 +146,7 @@ The proofs take the claims of Stet's standard library as given, including the `t
 - How much simplifying shortens a rule, and how it spells the result.
 - That a calendar with holidays keeps its weekend outside the years 0 to 9999, and has no holidays there.
 - Which date is chosen as an example of a delay or a difference, when no range is given.
-- The words that a rule prints as.
+- The words that a rule prints as, and that a name counts for `==`.
 - The limits of `DayOffset` and `MonthOffset`, and that rules have no `==`.
 - That each call finishes on a very long rule (test/long_rules.stet), and that delays and comparing take at most 10 seconds for three steps and 1,000 holidays, and under a second for the loan above (test/many_holidays.stet).
 - How the time for running backward grows with the gaps (test/many_gaps.stet). The other times above were measured by hand, and a busy machine may take three times as long.

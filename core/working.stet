@@ -33,8 +33,8 @@ type Contents {
 
 Contents is Equal
 
-// Returns none if the weekend has all seven days. Order and repeats don't matter, and the name is
-// only for printing.
+// Returns none if the weekend has all seven days. Order and repeats don't matter. The name is
+// printed and counts for `==`, but never changes a date, or whether two rules are the same.
 pub fn WorkingCalendar.of(name: Str, weekend: [Weekday], holidays: [Date]) -> WorkingCalendar? {
   claim never panics
   claim terminates

@@ -1,4 +1,4 @@
-import daterules { Weekday, WorkingCalendar }
+import daterules { Rule, Step, Weekday, WorkingCalendar }
 import time { Date }
 import ./helpers { calendar_of, closed_on, date, london }
 
@@ -51,4 +51,10 @@ test "a working day is neither on the weekend nor a holiday" (
     is_closed = weekend.has(Weekday.all[day.weekday() - 1]) or holidays.has(day)
     expect calendar.is_working_day(day) == not is_closed
   }
+}
+
+test "a name counts for ==, but not for whether two rules are the same" {
+  (ours, theirs) = (closed_on("Ours", []), closed_on("Theirs", []))
+  expect ours != theirs and Step.following(ours) != Step.following(theirs)
+  expect Rule([:following(ours)]).is_same_as(Rule([:following(theirs)]))
 }

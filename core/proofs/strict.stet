@@ -183,3 +183,35 @@ proof fn last_working_day_is_settled(workdays: WorkingCalendar, other: WorkingCa
     working.listed_years_have_no_gaps(workdays, day, exact_preceding(workdays, end), end)
   }
 }
+
+// Whether the other steps are these, but for the names of their calendars.
+pub spec fn match_but_for_names(steps: [Step], others: [Step]) -> Bool {
+  steps.size == others.size and every at in 0..steps.size { is_renamed(steps[at], others[at]) }
+}
+
+spec fn is_renamed(step: Step, other: Step) -> Bool {
+  workdays = calendar_of(step) else return other == step
+  calendar_of(other) is some(renamed)
+    and other == on_calendar(step, renamed)
+    and working.differ_only_in_name(workdays, renamed)
+}
+
+pub proof fn names_change_nothing(steps: [Step], others: [Step], start: Int) {
+  require match_but_for_names(steps, others)
+
+  claim exact_follow(others, start) == exact_follow(steps, start)
+  claim exact_stays_listed(others, start) == exact_stays_listed(steps, start)
+
+  if steps.size > 0 {
+    spec at = steps.size - 1
+    names_change_nothing(steps[..at], others[..at], start)
+    a_renamed_move_is_alike(steps[at], others[at], exact_follow(steps[..at], start))
+  }
+}
+
+proof fn a_renamed_move_is_alike(step: Step, other: Step, day: Int) {
+  require is_renamed(step, other)
+
+  claim exact_move(other, day) == exact_move(step, day)
+  claim is_listed_move(other, day) == is_listed_move(step, day)
+}

@@ -188,6 +188,10 @@ pub proof fn an_unlisted_month_is_not_skipped(workdays: WorkingCalendar, month: 
   }
 }
 
+pub spec fn differ_only_in_name(workdays: WorkingCalendar, other: WorkingCalendar) -> Bool {
+  workdays.has_same_days(other)
+}
+
 // Whether the other calendar has the same working days in this one's listed years.
 pub spec fn agree_where_listed(workdays: WorkingCalendar, other: WorkingCalendar) -> Bool {
   every day: AnyDay {
