@@ -586,9 +586,8 @@ pub proof fn added_holidays_leave_the_listed_years_alone(
 
   if WorkingCalendar.of(name, weekend, holidays) is some(workdays)
       and WorkingCalendar.of(name, weekend, all) is some(extended) {
-    if added.size == 0 {
-      prove all == holidays
-    } else {
+    // With something to add, the calendar has holidays, and so its listed days are all Dates.
+    if added.size > 0 {
       prove not is_listed_year(weekend, holidays, added[0].year)
       prove every day: step.AnyDay {
         if working.exact_lists(workdays, day.number) {
@@ -599,9 +598,7 @@ pub proof fn added_holidays_leave_the_listed_years_alone(
         date = time.date_of_epoch_day(day.number)
         working.holidays_give_the_listed_years(name, weekend, holidays, day.number)
         calendar.dates_fill_whole_months(day.number)
-        time.date_round_trip_from_day(day.number)
         calendar.date_is_on_the_calendar(date)
-        prove not added.has(date)
       }
     }
   }

@@ -25,7 +25,6 @@ pub fn starts_for(steps: [Step], target: DayNumber) -> List<Date> {
 
   var edges: List<i128> = [target, target + 1]
   for at, step in reverse steps {
-    invariant rises(edges)
     invariant edges.size % 2 == 0 and are_within(edges, (steps.size - at + 1) * longest_step_back)
     invariant every day: AnyDay {
       has_day(edges, day.number) == (exact_follow(steps[at..], day.number) == target)
@@ -65,6 +64,7 @@ fn edges_before(step: Step, edges: [i128]) -> List<i128> {
       has_day(before, day.number) == has_day(edges[..at], exact_move(step, day.number))
     }
 
+    // This is why the edges never overflow.
     invariant every limit: AnyDay {
       if are_within(edges, limit.number) { are_within(before, limit.number + longest_step_back) }
     }
@@ -124,11 +124,7 @@ fn flip_from(edit edges: List<i128>, first: i128) {
 
   // A step only takes days out of order within a month, so the place is at the end or close to it.
   var at = edges.size
-  while at > 0 and edges[at - 1] >= first {
-    invariant every later in at..edges.size { edges[later] >= first }
-
-    at -= 1
-  }
+  while at > 0 and edges[at - 1] >= first { at -= 1 }
 
   if edges.get(at) == first { _ = edges.remove(at) } else { edges.insert(at, first) }
 }

@@ -41,7 +41,6 @@ pub fn month_start(month: NearMonth) -> NearDay {
   claim result == exact_month_start(month)
 
   in_cycle = month.floor_mod(cycle_months)
-  proof month_start_repeats(in_cycle, month.floor_div(cycle_months))
   month.floor_div(cycle_months) * cycle_days + first_cycle.starts[in_cycle]
 }
 

@@ -78,6 +78,7 @@ pub fn find_difference_between(
 
   if left == right { return none }
   for day in first..last + 1 {
+    // This is why the first difference to be found is the earliest.
     invariant every start: Date {
       if is_between(start, first, day - 1) { not differ(left, right, start) }
     }

@@ -47,8 +47,6 @@ fn shorter_ending(steps: [Step]) -> (Int, List<Step>)? {
     from = steps.size - size
     run = steps[from..]
     shorter = as_one_hop(run) else by_months(run) else by_working_days(run) else continue
-    proof strict.only_a_calendar_refuses(run)
-    proof strict.only_a_calendar_refuses(shorter)
     if shorter.size < size { return (from, shorter) }
   }
 

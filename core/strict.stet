@@ -47,3 +47,8 @@ pub spec fn are_refused_alike(left: [Step], right: [Step]) -> Bool {
     exact_stays_listed(left, day.number) == exact_stays_listed(right, day.number)
   }
 }
+
+// Such steps are never refused.
+pub spec fn has_no_calendar(steps: [Step]) -> Bool {
+  every step in steps { calendar_of(step) is none }
+}

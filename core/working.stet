@@ -111,11 +111,7 @@ internal fn WorkingCalendar.lists(self, day: i128) -> Bool {
   holidays = @contents.holidays
   if holidays.is_empty() { return true }
 
-  proof {
-    calendar.dates_fill_whole_months(day)
-    calendar.dates_fill_whole_months(holidays[0])
-    calendar.dates_fill_whole_months(holidays[holidays.size - 1])
-  }
+  proof calendar.dates_fill_whole_months(day)
 
   year = year_of(DayNumber.of(day) else return false)
   year_of(holidays[0]) <= year <= year_of(holidays[holidays.size - 1])

@@ -175,7 +175,7 @@ proof fn counts_add(
     middle = exact_move(:working_days(first, workdays), day.number)
     end = exact_move(:working_days(second, later), middle)
     working.a_count_goes_its_way(workdays, day.number, first)
-    working.a_count_goes_its_way(later, middle, second)
+    working.a_count_goes_its_way(later, middle, second)  // And so does the second.
     working.listed_years_have_no_gaps(workdays, day.number, middle, end)
   }
 }

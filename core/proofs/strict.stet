@@ -8,10 +8,7 @@ pub proof fn stays_listed_in_turn(first: [Step], second: [Step], day: Int) {
   claim exact_stays_listed(first + second, day)
     == (exact_stays_listed(first, day) and exact_stays_listed(second, exact_follow(first, day)))
 
-  if second.size > 0 {
-    stays_listed_in_turn(first, second[..second.size - 1], day)
-    step.follow_in_turn(first, second[..second.size - 1], day)
-  }
+  if second.size > 0 { stays_listed_in_turn(first, second[..second.size - 1], day) }
 }
 
 // Steps can be replaced by others that agree with them and are refused alike, wherever they stand.
@@ -28,21 +25,7 @@ pub proof fn replace_within(before: [Step], removed: [Step], added: [Step], afte
     step.follow_in_turn(before, removed, day.number)
     stays_listed_in_turn(before, added, day.number)
     stays_listed_in_turn(before, removed, day.number)
-    stays_listed_in_turn(before + added, after, day.number)
-    stays_listed_in_turn(before + removed, after, day.number)
   }
-}
-
-pub spec fn has_no_calendar(steps: [Step]) -> Bool {
-  every step in steps { calendar_of(step) is none }
-}
-
-pub proof fn only_a_calendar_refuses(steps: [Step]) {
-  claim if has_no_calendar(steps) {
-    every day: AnyDay { exact_stays_listed(steps, day.number) }
-  }
-
-  if steps.size > 0 { only_a_calendar_refuses(steps[..steps.size - 1]) }
 }
 
 pub proof fn only_holidays_refuse(steps: [Step], start: Int) {
@@ -178,7 +161,6 @@ proof fn last_working_day_is_settled(workdays: WorkingCalendar, other: WorkingCa
   working.listed_moves_are_alike(workdays, other, end, 0)
   if day == exact_preceding(other, end) {
     calendar.day_is_in_its_month(day)
-    working.preceding_is_the_latest(other, end, day)
     working.preceding_is_the_latest(workdays, end, day)
     working.listed_years_have_no_gaps(workdays, day, exact_preceding(workdays, end), end)
   }

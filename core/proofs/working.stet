@@ -133,19 +133,10 @@ pub proof fn holidays_give_the_listed_years(
     if days.size > 0 {
       spec first = time.date_of_epoch_day(days[0])
       spec last = time.date_of_epoch_day(days[days.size - 1])
-      time.date_round_trip_from_day(days[0])
-      time.date_round_trip_from_day(days[days.size - 1])
       calendar.date_is_on_the_calendar(first)
       calendar.date_is_on_the_calendar(last)
       prove holidays.has(first) and not is_on(weekend, first)
-      prove holidays.has(last) and not is_on(weekend, last)
-      prove every date in holidays {
-        is_on(weekend, date) or first.year <= date.year <= last.year
-      } by {
-        calendar.date_is_on_the_calendar(date)
-        calendar.months_follow_days(days[0], time.epoch_day(date))
-        calendar.months_follow_days(time.epoch_day(date), days[days.size - 1])
-      }
+      prove every date in holidays { is_on(weekend, date) or first.year <= date.year <= last.year }
     }
   }
 }
@@ -173,7 +164,7 @@ pub proof fn an_unlisted_month_is_not_skipped(workdays: WorkingCalendar, month: 
   workweek.every_week_has_an_open_day(week, end - 6, open)
   workweek.each_open_day_counts(week, open)
   workweek.numbers_are_in_order(week, open + 1, end - 6)
-  prove end - 6 <= open <= end
+  prove end - 6 <= open <= end  // The month's last week has an open day.
 
   preceding_is_the_latest(workdays, end, open)
   calendar.month_has_its_length(month)
@@ -181,9 +172,7 @@ pub proof fn an_unlisted_month_is_not_skipped(workdays: WorkingCalendar, month: 
   calendar.day_is_in_one_month(end, month + 1)
   calendar.months_follow_days(open, exact_preceding(workdays, end))
   calendar.months_follow_days(exact_preceding(workdays, end), end)
-  calendar.months_follow_days(open, end)
   if holidays.has(open) {
-    calendar.months_follow_days(holidays[0], open)
     calendar.months_follow_days(open, holidays[holidays.size - 1])
   }
 }
@@ -221,7 +210,6 @@ pub proof fn listed_days_count_alike(
     listed_days_count_alike(workdays, other, from, nearer)
     listed_years_have_no_gaps(workdays, from, nearer, to)
     each_working_day_counts(workdays, min(nearer, to))
-    each_working_day_counts(other, min(nearer, to))
   }
 }
 
@@ -243,13 +231,11 @@ pub proof fn listed_moves_are_alike(
   each_working_day_counts(workdays, day)
   each_working_day_counts(other, day)
   spec ahead = if count > 0 { count - 1 + Int(exact_is_working(workdays, day)) } else { count }
-  a_day_has_its_number(workdays, exact_number(workdays, day) + ahead)
   listed_days_count_alike(workdays, other, day, counted)
   a_number_has_one_day(other, exact_number(other, day) + ahead, counted)
 
-  a_day_has_its_number(workdays, exact_number(workdays, day + 1) - 1)
   listed_days_count_alike(workdays, other, day, preceding)
-  a_number_has_one_day(other, exact_number(other, day + 1) - 1, preceding)
+  a_number_has_one_day(other, exact_number(other, day + 1) - 1, preceding)  // Likewise.
 }
 
 pub proof fn moves_repeat(workdays: WorkingCalendar, count: Int, day: Int, weeks: Int) {
