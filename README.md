@@ -117,7 +117,6 @@ These hold for every rule and every date of the years 0 to 9999, unless they giv
 **Steps**
 - Each step gives the date that the table says, by the `time` package's calendar and its weekdays.
 - A working day is one that's neither on the weekend nor a holiday, and only a weekend of all seven days is refused.
-- Renaming a rule's calendars changes none of its dates, strictly or not, and the two rules are the same.
 - Each working-day step, including months end to end, lands on a working day of its calendar.
 - Moving n working days, where n isn't zero, passes exactly that many, counting the last and not the start.
 - From a month's last working day, n months end to end gives the last working day of the month n months away, whenever that month has one.
@@ -126,6 +125,7 @@ These hold for every rule and every date of the years 0 to 9999, unless they giv
 - A rule keeps the steps that it was given, and a chain has those of its parts, in order.
 - A rule gives the same date as its steps applied one at a time, and a chain gives the same as its parts.
 - A simplified rule gives the same result as the original, strictly or not, on its own or anywhere in a chain, and has no more steps.
+- Renaming a rule's calendars changes none of its dates, strictly or not, and the two rules are the same.
 - Running backward lists exactly the dates that lead to the target, each once and in order. They're consecutive unless the rule has months end to end.
 - Rules called different come with a date on which they differ. Rules called the same agree on every date, and not just on one cycle, so either can replace the other in a chain.
 - The shortest and the longest delay each come with a date that has it, and no date has a delay outside them.
@@ -133,7 +133,7 @@ These hold for every rule and every date of the years 0 to 9999, unless they giv
 - Every call returns. None panics, overflows or loops forever, however long the rule is.
 
 **Strict dates**
-- A step is refused exactly when it's a working-day step that starts or lands outside its calendar's listed years, and a chain is refused exactly when one of its parts is. A rule without holidays is never refused.
+- A step is refused exactly when it's a working-day step that starts or lands outside its calendar's listed years. If a chain's first part has a result, the chain is refused exactly when one of its two parts is. A rule without holidays is never refused.
 - A strict date is the usual date. It's still the usual date whatever holidays are added before or after the listed years, to any of the rule's calendars.
 
 **Less is proved where a rule leaves the years 0 to 9999.** Only its final result has to be in those years, so it may give a date where its steps, applied one at a time, give none.

@@ -1,4 +1,5 @@
 # Reviews
+Four points below have been dealt with since: the slow running backward, a rule that goes past its last holiday, the years that delays and comparing count, and what the pages say of a calendar's name. README.md has what holds today.
 
 ## 2027-01-08, at b24ab86
 No wrong date was found. There's one bug, which is in speed, and takes a rule that's built on purpose.
