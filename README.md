@@ -103,9 +103,9 @@ Dates are `time.Date`s, of the years 0 to 9999, and one offset can span that who
 
 **With holidays, give a range of starts,** or a delay or a difference may come from a year that you haven't listed. Both ends count, wherever the results land, and the date shown is the earliest in the range that has the delay or the difference. If `first` is after `last`, there are no delays and no difference. Each start is tried, with or without holidays, so the time grows with the range: a year of starts takes about 10 ms for a loan of 360 steps.
 
-Without a range, delays and comparing try the 146,097 days of the calendar's 400-year cycle, which takes from 1 ms for each weekday move to 4 ms for each month offset, or 7 ms if it's end to end, in both rules if they're compared. If a rule has holidays, they try all 3,652,425 dates instead. That takes 25 times as long, and 0.1 to 0.3 s for each working-day step with 1,000 holidays, whatever its count. The date that they show is then the first such date from 2000-01-01 on, or else the earliest. A holiday that falls on the weekend counts for nothing, here or below.
+Without a range, delays and comparing try the 146,097 days of the calendar's 400-year cycle, which takes from 1 ms for each weekday move to 4 ms for each month offset, or 5 ms if it's end to end, in both rules if they're compared. If a rule has holidays, they try all 3,652,425 dates instead. That takes 25 times as long, and 0.1 to 0.3 s for each working-day step with 1,000 holidays, whatever its count. The date that they show is then the first such date from 2000-01-01 on, or else the earliest. A holiday that falls on the weekend counts for nothing, here or below.
 
-Running backward takes time in line with the number of steps times the number of runs of consecutive starts, which is one more than the gaps. That counts the gaps at each step on the way back, even if they've closed by the end. Only months end to end makes gaps, and real terms have few. With none, a million steps take about a second. If the gaps grow with the steps, twice the steps take four times as long: 8,000 steps that leave 4,000 gaps take 3 s.
+Running backward takes time in line with the number of steps times the number of runs of consecutive starts, which is one more than the gaps. That counts the gaps at each step on the way back, even if they've closed by the end. Only months end to end makes gaps, and real terms have few. With none, a million steps take about a second. If the gaps grow with the steps, twice the steps take four times as long: 8,000 steps that leave 4,000 gaps take 2 s.
 
 The other calls take at most a few seconds for a million steps.
 
@@ -149,7 +149,7 @@ The proofs take the claims of Stet's standard library as given, including the `t
 - The words that a rule prints as, and that a name counts for `==`.
 - The limits of `DayOffset` and `MonthOffset`, and that rules have no `==`.
 - That each call finishes on a very long rule (test/long_rules.stet), and that delays and comparing take at most 10 seconds for three steps and 1,000 holidays, and under a second for the loan above (test/many_holidays.stet).
-- How the time for running backward grows with the gaps (test/many_gaps.stet). The other times above were measured by hand, and a busy machine may take three times as long.
+- How the time for running backward grows with the gaps (test/many_gaps.stet). The other times above were measured by hand, in a program made by `stet build`. A development build takes two or three times as long.
 - The demo, and the two examples on this page, which test/readme.sh runs in a new project.
 
 The tests also compare the package with a model that walks the calendar a day at a time, and shares no arithmetic with it or with `time`. It does ask the package which dates are working days, but not which years are listed.

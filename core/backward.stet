@@ -143,6 +143,8 @@ fn first_to_reach(step: Step, edge: i128) -> i128 {
     keeps_its_side(step, result, day.number)
   }
 
+  if step is :days(count) { return edge - count }
+
   // Days that are close together move about equally far, so the search widens from this guess.
   guess = edge - (moved(step, edge) - edge)
   var low = guess - 1, high = guess

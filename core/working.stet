@@ -141,7 +141,14 @@ pub fn WorkingCalendar.is_working_day(self, date: Date) -> Bool {
   claim terminates
   claim result == exact_is_working(self, time.epoch_day(date))
 
-  day = date.day_number()
+  @works_on(date.day_number())
+}
+
+fn WorkingCalendar.works_on(self, day: DayNumber) -> Bool {
+  claim never panics
+  claim terminates
+  claim result == exact_is_working(self, day)
+
   holidays = @contents.holidays
   @contents.week.is_open(day) and holidays.get(count_below(holidays, day)) != day
 }
@@ -155,6 +162,13 @@ internal fn WorkingCalendar.distance(self, day: i128, count: DayOffset) -> Int {
   claim terminates
   claim day + result == exact_counted(self, day, count)
   claim -15 * date_count <= result <= 15 * date_count
+
+  // Following and preceding mostly start on a working day, and then there's nothing to count.
+  if -1 <= count <= 0 and DayNumber.of(day + count) is some(nearest) and @works_on(nearest) {
+    proof each_working_day_counts(self, nearest)
+    proof a_number_has_one_day(self, exact_number(self, nearest), nearest)
+    return count
+  }
 
   (from, ahead) = if count > 0 { (day + 1, count - 1) } else { (day, count) }
   before = count_below(@contents.holidays, from)

@@ -8,8 +8,8 @@ import unix
 
 data Wrong { what: Text }
 
-// Comparing takes about 36 of these, and it missed its limit at 64. See `verify_with_room`.
-const most_calls = 55
+// Comparing takes about 25 of these, and it missed its limit at 50. See `verify_with_room`.
+const most_calls = 42
 
 fn verify(what: Str, holds: Bool) {
   if not holds { fail Wrong { what } }
