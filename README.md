@@ -149,7 +149,7 @@ The proofs take the claims of Stet's standard library as given, including the `t
 - The words that a rule prints as, and that a name counts for `==`.
 - The limits of `DayOffset` and `MonthOffset`, and that rules have no `==`.
 - That each call finishes on a very long rule (test/long_rules.stet), and that delays and comparing take at most 10 seconds for three steps and 1,000 holidays, and under a second for the loan above (test/many_holidays.stet).
-- How the time for running backward grows with the gaps (test/many_gaps.stet). The other times above were measured by hand, in a program made by `stet build`. A development build takes two or three times as long.
+- How the time for running backward grows with the gaps (test/many_gaps.sh). The other times above were measured by hand, in a program made by `stet build`. A development build takes two or three times as long.
 - The demo, and the two examples on this page, which test/readme.sh runs in a new project.
 
 The tests also compare the package with a model that walks the calendar a day at a time, and shares no arithmetic with it or with `time`. It does ask the package which dates are working days, but not which years are listed.

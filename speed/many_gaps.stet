@@ -1,4 +1,4 @@
-// Times running backward where the starts have thousands of gaps.
+// Times running backward where the starts have thousands of gaps. test/many_gaps.sh runs it.
 import daterules { Rule, Step, WorkingCalendar }
 import tasks
 import time { Date }
@@ -61,7 +61,7 @@ fn main() {
   // gaps take about as long. Each pair changes no date, and so keeps every gap.
   always = closed_on([])
   pairs: List<(List<Step>, Size)> = [
-    ([:days(1), :days(-1)], 6000),
+    ([:days(1), :days(-1)], 20_000),
     ([:months(4800), :months(-4800)], 1500),
     ([:working_days(1, always), :working_days(-1, always)], 1500),
     ([:following(always), :preceding(always)], 1500),
