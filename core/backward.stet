@@ -57,8 +57,6 @@ fn edges_before(step: Step, edges: [i128]) -> List<i128> {
 
   var before = List<i128>()
   for at, edge in edges {
-    invariant rises(before)
-
     // A day is flipped once for each edge that it reaches.
     invariant every day: AnyDay {
       has_day(before, day.number) == has_day(edges[..at], exact_move(step, day.number))

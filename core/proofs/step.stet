@@ -80,7 +80,6 @@ pub proof fn following_is_in_month(workdays: WorkingCalendar, day: Int, cycles: 
 
   working.no_working_day_is_skipped(workdays, real, real)
   calendar.months_follow_days(real, following)
-  calendar.month_of_repeats(day, cycles)
   calendar.day_is_in_one_month(following, exact_month_of(real) + 1)
 }
 

@@ -163,7 +163,6 @@ pub proof fn an_unlisted_month_is_not_skipped(workdays: WorkingCalendar, month: 
   workweek.a_day_has_its_number(week, number)
   workweek.every_week_has_an_open_day(week, end - 6, open)
   workweek.each_open_day_counts(week, open)
-  workweek.numbers_are_in_order(week, open + 1, end - 6)
   prove end - 6 <= open <= end  // The month's last week has an open day.
 
   preceding_is_the_latest(workdays, end, open)
