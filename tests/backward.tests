@@ -1,6 +1,6 @@
 import daterules { Rule, Step }
 import time { Date }
-import ./helpers { SmallSteps, date, rule_of }
+import ./helpers { SmallSteps, date, london, rule_of }
 import ./model
 
 test "several dates can lead to one target" {
@@ -10,6 +10,11 @@ test "several dates can lead to one target" {
 
   due = Rule([:end_of(:month), :days(30), :on_or_after(:monday)])
   expect due.starts_for(date("2027-03-08")) == date("2027-01-01").through(date("2027-01-31"))
+}
+
+test "a whole month leads to the next one's last working day" {
+  rule = Rule([:end_of(:month), :preceding(london()), :months_end_to_end(1, london())])
+  expect rule.starts_for(date("2027-03-31")) == date("2027-02-01").through(date("2027-02-28"))
 }
 
 test "no date may lead to a target" {

@@ -33,6 +33,12 @@ test moved {
   "9999-12-31", [months(-119_999)]      => "0000-01-31"
 }
 
+test "end of month needs preceding before it goes end to end" {
+  // February 28 is a Sunday.
+  expect moved("2027-02-10", [:end_of(:month), months(1)]) == "2027-03-30"
+  expect moved("2027-02-10", [:end_of(:month), :preceding(london()), months(1)]) == "2027-03-31"
+}
+
 test "a month with no working day has no last one" {
   august = date("2027-08-01").through(date("2027-08-31"))
   closed = calendar_of("Closed", [:saturday, :sunday], august)

@@ -19,18 +19,12 @@ pub fn cairo() -> WorkingCalendar { calendar_of("Cairo", [:friday, :saturday], [
 pub fn london() -> WorkingCalendar { london_with([]) }
 
 pub fn london_with(added: [Str]) -> WorkingCalendar {
-  closed_on(
-    "London",
-    added + [
-      "2027-01-01",
-      "2027-03-26",
-      "2027-03-29",
-      "2027-05-03",
-      "2027-05-31",
-      "2027-08-30",
-      "2027-12-27",
-      "2027-12-28",
-    ],
+  calendar_of("London", [:saturday, :sunday], added.map(text => date(text)) + london_holidays())
+}
+
+pub fn london_holidays() -> List<Date> {
+  ["01-01", "03-26", "03-29", "05-03", "05-31", "08-30", "12-27", "12-28"].map(
+    day => date("2027-{day}")
   )
 }
 

@@ -37,6 +37,28 @@ test "a result counts wherever it lands" {
   expect delays(loan, "2027-01-01", "2027-12-31") == "10956 from 2027-09-30, 10988 from 2027-01-01"
 }
 
+test "the shortest delay of a move back is the longest move" {
+  expect delays([:working_days(-2, london())], "2027-03-01", "2027-04-30")
+    == "-6 from 2027-03-30, -2 from 2027-03-03"
+}
+
+test "a range of every date shows the earliest starts, where no range shows those from 2000 on" {
+  set_time_limit(120s)
+  expect delays([:months(1)], "0000-01-01", "9999-12-31")
+    == "28 from 0001-01-31, 31 from 0000-01-01"
+  expect Rule([:months(1)]).delays() == Delays {
+    shortest: Delay { days: 28, start: date("2001-01-31") },
+    longest: Delay { days: 31, start: date("2000-01-01") },
+  }
+}
+
+test "a month end to end differs from an offset and modified following only in some months" {
+  end_to_end: List<Step> = [:months_end_to_end(1, london())]
+  offset: List<Step> = [:months(1), :modified_following(london())]
+  expect difference(end_to_end, offset, "2027-03-01", "2027-04-29") == "none"
+  expect difference(end_to_end, offset, "2027-03-01", "2027-11-30") == "2027-05-28"
+}
+
 test delays {
   [:working_days(2, london())], "2027-03-25", "2027-03-25" => "6 from 2027-03-25, 6 from 2027-03-25"
   [:months(1)], "1999-01-01", "2000-12-31"                 => "28 from 1999-01-31, 31 from 1999-01-01"

@@ -38,6 +38,19 @@ test strictly {
   "2027-12-31", [:working_days(1, plain()), :following(london())] => "none"
 }
 
+test "rules that are the same may be refused on different dates" {
+  // holidays.tests shows that they're the same.
+  expect strictly("2027-12-31", [:working_days(1, london()), :working_days(-1, london())]) == "none"
+  expect strictly("2027-12-31", [:preceding(london())]) == "2027-12-31"
+}
+
+test "a month back, end to end, has to land in a listed year" {
+  back: List<Step> = [:months_end_to_end(-1, london())]
+  expect strictly("2027-02-26", back) == "2027-01-29"
+  expect strictly("2027-01-29", back) == "none"
+  expect Rule(back).apply(date("2027-01-29")) == date("2026-12-31")
+}
+
 test "modified following may look past the last listed year, since it turns back anyway" {
   expect strictly("2027-12-31", [:modified_following(london_with(["2027-12-31"]))]) == "2027-12-30"
 }

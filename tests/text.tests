@@ -1,4 +1,5 @@
 import daterules { Rule, Step, Weekday }
+import ./helpers { closed_on }
 
 fn shown(steps: List<Step>) -> Text { "{Rule(steps)}" }
 
@@ -16,4 +17,9 @@ test shown {
 test "each weekday prints under its own name" {
   weekday = each(Weekday.all)
   expect shown([:next(weekday)]) == "next {weekday.name[..1].upper_ascii()}{weekday.name[1..]}"
+}
+
+test "a large count has commas, and a calendar's name is kept as it is" {
+  expect shown([:days(1000), :working_days(-10, closed_on("Zürich", []))])
+    == "1,000 days later, then 10 working days earlier (Zürich)"
 }

@@ -1,6 +1,6 @@
 import daterules { DayOffset, Rule, Step, Weekday }
 import time { Date }
-import ./helpers { Trial, cairo, calendar_of, closed_on, date, london, plain }
+import ./helpers { Trial, cairo, calendar_of, closed_on, date, london, london_holidays, plain }
 import ./model
 
 fn moved(start: Str, steps: List<Step>) -> Text {
@@ -27,6 +27,14 @@ test moved {
   "2027-04-12", [:end_of(:month), :days(30), :modified_following(london())] => "2027-05-28"
   "2027-03-25", [:working_days(1, cairo()), :following(london())]           => "2027-03-30"
   "9999-12-31", [:working_days(1, london()), :working_days(-1, london())]   => "9999-12-31"
+}
+
+test "a day that's open in two places takes one calendar, and not a step on each" {
+  // London is closed on this Sunday.
+  expect moved("2027-01-08", [:following(london()), :following(cairo())]) == "2027-01-10"
+
+  both = calendar_of("Both", [:friday, :saturday, :sunday], london_holidays())
+  expect moved("2027-01-08", [:following(both)]) == "2027-01-11"
 }
 
 test "modified following doesn't take the same month of another year" {
