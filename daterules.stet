@@ -16,7 +16,9 @@ import ./core/calendar { first_day, last_day }
 import ./core/cycle
 import ./core/scan
 import ./core/simplify
-import ./core/step { exact_follow, follow, has_holidays }
+import ./core/meaning { exact_follow }
+import ./core/move { follow }
+import ./core/step { has_holidays }
 import ./core/strict
 import ./core/working
 
@@ -94,7 +96,7 @@ pub fn Rule.simplified(self) -> Rule {
   claim result.steps.size <= @steps.size
 
   // The same goes off the calendar, where a chain may go.
-  claim step.agree(result.steps, @steps) and strict.are_refused_alike(result.steps, @steps)
+  claim meaning.agree(result.steps, @steps) and strict.are_refused_alike(result.steps, @steps)
 
   Rule { steps: simplify.simplified(@steps) }
 }
@@ -106,7 +108,7 @@ pub fn Rule.starts_for(self, target: Date) -> List<Date> {
   claim terminates
   claim every start: Date { result.has(start) == (@outcome(start) == target) }
   claim every i in 1..result.size { time.days_between(result[i - 1], result[i]) >= 1 }
-  claim if step.keeps_order(@steps) {
+  claim if meaning.keeps_order(@steps) {
     every i in 1..result.size { time.days_between(result[i - 1], result[i]) == 1 }
   }
 

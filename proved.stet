@@ -5,6 +5,7 @@ must be proved
 
 import time { Date }
 import ./core/calendar
+import ./core/meaning
 import ./core/step { has_holidays }
 import ./core/strict
 import ./core/working { exact_number, is_listed_year }
@@ -21,7 +22,7 @@ pub proof fn a_month_offset_adds_months(count: MonthOffset, start: Date) {
   claim Rule([:months(count)]).apply(start) == start.plus_months(count)
 
   spec month = start.year * 12 + start.month - 1 + count
-  spec end = step.exact_move(:months(count), time.epoch_day(start))
+  spec end = meaning.exact_move(:months(count), time.epoch_day(start))
   calendar.date_is_on_the_calendar(start)
   calendar.month_has_its_length(month)
   calendar.day_is_in_one_month(end, month)
@@ -65,13 +66,13 @@ pub proof fn a_period_ends_on_its_last_day(period: Period, start: Date) {
   calendar.date_is_on_the_calendar(start)
   calendar.date_is_on_the_calendar(expected)
   calendar.month_has_its_length(start.year * 12 + month - 1)
-  prove step.exact_first_month(period, start.year * 12 + start.month - 1) + period.months
+  prove meaning.exact_first_month(period, start.year * 12 + start.month - 1) + period.months
     == start.year * 12 + month
   one_step_gives(:end_of(period), start, expected)
 }
 
 proof fn one_step_gives(only: Step, start: Date, end: Date) {
-  require step.exact_move(only, time.epoch_day(start)) == time.epoch_day(end)
+  require meaning.exact_move(only, time.epoch_day(start)) == time.epoch_day(end)
 
   claim Rule([only]).apply(start) == end
 
@@ -130,7 +131,7 @@ pub proof fn a_weekday_move_finds_nothing_else(weekday: Weekday, start: Date, en
 }
 
 proof fn one_step_gave(only: Step, start: Date, end: Date) {
-  spec reached = step.exact_move(only, time.epoch_day(start))
+  spec reached = meaning.exact_move(only, time.epoch_day(start))
 
   claim if Rule([only]).apply(start) == end { reached == time.epoch_day(end) }
 }
@@ -174,8 +175,8 @@ pub proof fn a_working_day_step_lands_on_one(
 
   claim if earlier.then(Rule([last])).apply(start) is some(end) { workdays.is_working_day(end) }
 
-  spec middle = step.exact_follow(earlier.steps(), time.epoch_day(start))
-  step.lands_on_a_working_day(last, middle)
+  spec middle = meaning.exact_follow(earlier.steps(), time.epoch_day(start))
+  meaning.lands_on_a_working_day(last, middle)
 }
 
 // Counts the working days from one day number up to another, which is left out.
@@ -293,9 +294,9 @@ pub proof fn end_to_end_depends_on_the_last_working_day(
 
   spec day = time.epoch_day(start)
   a_month_has_one_last_working_day(workdays, start)
-  step.month_reached(:months(count), day)
-  prove step.exact_follow([:months(count), :end_of(:month), :preceding(workdays)], day)
-    == step.exact_last_working_day(workdays, calendar.exact_month_of(day) + count)
+  meaning.month_reached(:months(count), day)
+  prove meaning.exact_follow([:months(count), :end_of(:month), :preceding(workdays)], day)
+    == meaning.exact_last_working_day(workdays, calendar.exact_month_of(day) + count)
 }
 
 // A contract that starts on a month's last working day ends on one, and in the right month.
@@ -320,7 +321,7 @@ pub proof fn a_last_working_day_leads_to_another(
 proof fn a_month_has_one_last_working_day(workdays: WorkingCalendar, date: Date) {
   spec day = time.epoch_day(date)
   spec month = calendar.exact_month_of(day)
-  spec last = step.exact_last_working_day(workdays, month)
+  spec last = meaning.exact_last_working_day(workdays, month)
 
   claim is_last_working_day(workdays, date) == (day == last)
 
@@ -348,9 +349,9 @@ proof fn a_month_has_one_last_working_day(workdays: WorkingCalendar, date: Date)
 
 proof fn one_step_reaches(only: Step, start: Date, end: Date) {
   claim (Rule([only]).apply(start) == end)
-    == (step.exact_move(only, time.epoch_day(start)) == time.epoch_day(end))
+    == (meaning.exact_move(only, time.epoch_day(start)) == time.epoch_day(end))
 
-  if step.exact_move(only, time.epoch_day(start)) == time.epoch_day(end) {
+  if meaning.exact_move(only, time.epoch_day(start)) == time.epoch_day(end) {
     one_step_gives(only, start, end)
   }
 }
@@ -380,7 +381,7 @@ pub proof fn a_chain_is_its_parts_in_turn(first: Rule, second: Rule, start: Date
     first.then(second).apply(start) == second.apply(middle)
   }
 
-  step.follow_in_turn(first.steps(), second.steps(), time.epoch_day(start))
+  meaning.follow_in_turn(first.steps(), second.steps(), time.epoch_day(start))
 }
 
 // The date that's reached by applying each step as a rule of its own, or none if one gives no date.
@@ -400,7 +401,7 @@ pub proof fn a_rule_is_its_steps_in_turn(steps: List<Step>, start: Date) {
 
 proof fn steps_reach(steps: [Step], start: Date) {
   claim if one_at_a_time(steps, start) is some(end) {
-    step.exact_follow(steps, time.epoch_day(start)) == time.epoch_day(end)
+    meaning.exact_follow(steps, time.epoch_day(start)) == time.epoch_day(end)
   }
 
   if steps.last() is some(last) {
@@ -424,7 +425,12 @@ pub proof fn a_part_of_a_chain_can_be_simplified(
   claim earlier.then(middle.simplified()).then(later).apply_strictly(start)
     == earlier.then(middle).then(later).apply_strictly(start)
 
-  step.replace_within(earlier.steps(), middle.steps(), middle.simplified().steps(), later.steps())
+  meaning.replace_within(
+    earlier.steps(),
+    middle.steps(),
+    middle.simplified().steps(),
+    later.steps(),
+  )
   strict.replace_within(earlier.steps(), middle.steps(), middle.simplified().steps(), later.steps())
 }
 
@@ -439,8 +445,8 @@ pub proof fn steps_do_the_same_in_every_cycle(rule: Rule, cycles: Int, start: Da
 
   spec day = time.epoch_day(start)
   spec away: List<Step> = [:days(days)]
-  step.follow_in_turn(away, rule.steps(), day)
-  step.follow_repeats(rule.steps(), day, cycles)
+  meaning.follow_in_turn(away, rule.steps(), day)
+  meaning.follow_repeats(rule.steps(), day, cycles)
 }
 
 // Comparing only sees the results that are Dates. That's enough for one rule to stand in for
@@ -458,9 +464,9 @@ pub proof fn the_same_rules_stay_the_same_in_a_chain(
   claim earlier.then(one).then(later).apply(start) == earlier.then(other).then(later).apply(start)
 
   spec day = time.epoch_day(start)
-  agree_off_the_calendar(one, other, step.exact_follow(earlier.steps(), day))
-  step.follow_in_turn(earlier.steps() + one.steps(), later.steps(), day)
-  step.follow_in_turn(earlier.steps() + other.steps(), later.steps(), day)
+  agree_off_the_calendar(one, other, meaning.exact_follow(earlier.steps(), day))
+  meaning.follow_in_turn(earlier.steps() + one.steps(), later.steps(), day)
+  meaning.follow_in_turn(earlier.steps() + other.steps(), later.steps(), day)
 }
 
 // With holidays, that takes a chain that has a date before the rule and after it.
@@ -483,7 +489,7 @@ pub proof fn the_same_rules_stay_the_same_on_the_calendar(
 spec fn stays_within_9600_years(rule: Rule) -> Bool {
   every date: Date {
     day = time.epoch_day(date)
-    -24 * 146_097 <= step.exact_follow(rule.steps(), day) - day <= 24 * 146_097
+    -24 * 146_097 <= meaning.exact_follow(rule.steps(), day) - day <= 24 * 146_097
   }
 }
 
@@ -491,19 +497,19 @@ proof fn agree_off_the_calendar(one: Rule, other: Rule, day: Int) {
   require one.is_same_as(other) and stays_within_9600_years(one)
   require not has_holidays(one.steps()) and not has_holidays(other.steps())
 
-  claim step.exact_follow(one.steps(), day) == step.exact_follow(other.steps(), day)
+  claim meaning.exact_follow(one.steps(), day) == meaning.exact_follow(other.steps(), day)
 
   // The same day has a result in the first cycle if the rule goes forward, and else in the last.
   spec to_first = -(day - calendar.first_day).floor_div(146_097)
-  spec cycles = to_first + if step.exact_follow(one.steps(), day) >= day { 0 } else { 24 }
+  spec cycles = to_first + if meaning.exact_follow(one.steps(), day) >= day { 0 } else { 24 }
   spec near = day + cycles * 146_097
   spec date = time.date_of_epoch_day(near)
   time.date_round_trip_from_day(near)
-  step.follow_repeats(one.steps(), day, cycles)
-  step.follow_repeats(other.steps(), day, cycles)
+  meaning.follow_repeats(one.steps(), day, cycles)
+  meaning.follow_repeats(other.steps(), day, cycles)
   prove one.outcome(date) is not none and one.outcome(date) == other.outcome(date)
-  time.date_round_trip_from_day(step.exact_follow(one.steps(), near))
-  time.date_round_trip_from_day(step.exact_follow(other.steps(), near))
+  time.date_round_trip_from_day(meaning.exact_follow(one.steps(), near))
+  time.date_round_trip_from_day(meaning.exact_follow(other.steps(), near))
 }
 
 // This law and the next two say which dates are refused.
@@ -589,7 +595,7 @@ pub proof fn added_holidays_leave_the_listed_years_alone(
     // With something to add, the calendar has holidays, and so its listed days are all Dates.
     if added.size > 0 {
       prove not is_listed_year(weekend, holidays, added[0].year)
-      prove every day: step.AnyDay {
+      prove every day: meaning.AnyDay {
         if working.exact_lists(workdays, day.number) {
           working.exact_is_working(workdays, day.number)
             == working.exact_is_working(extended, day.number)

@@ -8,7 +8,9 @@ part proofs/backward
 
 import time { Date, DayNumber }
 import ./calendar { first_day, last_day }
-import ./step { AnyDay, Step, exact_follow, exact_move, keeps_order, longest_move, moved }
+import ./meaning { AnyDay, exact_follow, exact_move, keeps_order }
+import ./move { longest_move, moved }
+import ./step { Step }
 
 // Lists the dates from which the steps lead to the target, earliest first.
 pub fn starts_for(steps: [Step], target: DayNumber) -> List<Date> {

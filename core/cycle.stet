@@ -4,7 +4,9 @@
 
 import time { Date, DayNumber }
 import ./calendar { cycle_days, first_day, last_day }
-import ./step { DayOffset, Step, exact_follow, follow, has_holidays }
+import ./meaning { exact_follow }
+import ./move { follow }
+import ./step { DayOffset, Step, has_holidays }
 
 // January 1, 2000. Any cycle would do, and this one gives examples that look familiar.
 pub const cycle_start = 10_957
@@ -195,5 +197,5 @@ proof fn delay_repeats(steps: [Step], start: Date) {
   claim exact_delay(steps, start) == exact_follow(steps, cycle_day(start)) - cycle_day(start)
 
   cycles = (time.epoch_day(start) - cycle_start).floor_div(cycle_days)
-  step.follow_repeats(steps, cycle_day(start), cycles)
+  meaning.follow_repeats(steps, cycle_day(start), cycles)
 }

@@ -1,7 +1,8 @@
 // Day offsets and weekday moves are all of one form: add some days, and then perhaps go on to a
 // weekday. Two of those in a row make another, so any run of them can be written in two steps.
 
-import ./step { AnyDay, DayOffset, Step, Weekday, days_since, exact_follow, exact_move }
+import ./meaning { AnyDay, days_since, exact_follow, exact_move }
+import ./step { DayOffset, Step, Weekday }
 import ./strict
 
 // Adds `days`, and then moves 0 to 6 days forward to `weekday`, if there is one.

@@ -6,7 +6,8 @@ import ./calendar { first_day, last_day }
 import ./cycle {
   Delay, Delays, covers, cycle_start, differ, exact_delay, has_result, occurs, widened,
 }
-import ./step { Step, follow }
+import ./move { follow }
+import ./step { Step }
 
 // Returns none if the steps take every date off the calendar. An example is from January 1, 2000 on
 // if it can be.

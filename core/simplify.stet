@@ -3,7 +3,8 @@
 part proofs/simplify
 
 import ./hop { Hop }
-import ./step { AnyDay, DayOffset, MonthOffset, Period, Step, agree, calendar_of, exact_follow }
+import ./meaning { AnyDay, agree, exact_follow }
+import ./step { DayOffset, MonthOffset, Period, Step, calendar_of }
 import ./strict { are_refused_alike, has_no_calendar }
 
 const longest_run = 3
@@ -26,7 +27,7 @@ pub fn simplified(steps: [Step]) -> List<Step> {
     (from, shorter) = shorter_ending(done) else continue
 
     // The new steps wait their turn again, since they may combine with the ones before them.
-    proof step.replace_within(done[..from], done[from..], shorter, waiting.reversed())
+    proof meaning.replace_within(done[..from], done[from..], shorter, waiting.reversed())
     proof strict.replace_within(done[..from], done[from..], shorter, waiting.reversed())
     done.truncate(from)
     waiting.append(shorter.reversed())

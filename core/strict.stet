@@ -3,7 +3,9 @@
 part proofs/strict
 
 import time { DayNumber }
-import ./step { AnyDay, Step, calendar_of, exact_follow, exact_move, longest_move, moved }
+import ./meaning { AnyDay, exact_follow, exact_move }
+import ./move { longest_move, moved }
+import ./step { Step, calendar_of }
 import ./working { exact_lists }
 
 // Whether each working-day step starts and lands in the listed years of its own calendar.

@@ -8,7 +8,8 @@ part proofs/working
 import time { Date, DayNumber }
 import ./ascending { count_below, count_below_from_guess, exact_below, never_falls, rises }
 import ./calendar { date_count, exact_year_of, year_of }
-import ./step { AnyDay, DayOffset, Weekday }
+import ./meaning { AnyDay }
+import ./step { DayOffset, Weekday }
 import ./workweek { Workweek }
 
 // Every step has a calendar of its own, so copies share their holidays.

@@ -1,10 +1,11 @@
 part of backward
 
 import ../calendar { exact_month_of, exact_month_start }
-import ../step {
-  MonthOffset, exact_modified_following, exact_months_later, follow_keeps_order,
-  last_working_day_stays_in_turn, move_keeps_order,
+import ../meaning {
+  exact_modified_following, exact_months_later, follow_keeps_order, last_working_day_stays_in_turn,
+  move_keeps_order,
 }
+import ../step { MonthOffset }
 import ../working { WorkingCalendar, exact_preceding, preceding_is_the_latest }
 
 proof fn first_step_comes_first(steps: [Step]) {

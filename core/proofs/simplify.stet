@@ -3,7 +3,7 @@
 part of simplify
 
 import ../calendar { exact_month_of }
-import ../step { exact_first_month, exact_move, first_stays_first, month_reached }
+import ../meaning { exact_first_month, exact_move, first_stays_first, month_reached }
 import ../strict { exact_stays_listed }
 import ../working { WorkingCalendar, exact_number }
 
@@ -192,7 +192,7 @@ proof fn working_day_is_kept(first: Step, last: Step) {
     exact_move(last, exact_move(first, day.number)) == exact_move(first, day.number)
   } by {
     middle = exact_move(first, day.number)
-    step.lands_on_a_working_day(first, day.number)  // So the last step has nowhere to go.
+    meaning.lands_on_a_working_day(first, day.number)  // So the last step has nowhere to go.
     if calendar_of(first) is some(workdays) {
       working.each_working_day_counts(workdays, middle)
       working.a_number_has_one_day(workdays, exact_number(workdays, middle), middle)

@@ -1,7 +1,8 @@
 part of strict
 
 import ../calendar { exact_month_of, exact_month_start }
-import ../step { MonthOffset, exact_last_working_day, exact_modified_following, exact_months_later }
+import ../meaning { exact_last_working_day, exact_modified_following, exact_months_later }
+import ../step { MonthOffset }
 import ../working { WorkingCalendar, agree_where_listed, exact_following, exact_preceding }
 
 pub proof fn stays_listed_in_turn(first: [Step], second: [Step], day: Int) {
@@ -13,7 +14,7 @@ pub proof fn stays_listed_in_turn(first: [Step], second: [Step], day: Int) {
 
 // Steps can be replaced by others that agree with them and are refused alike, wherever they stand.
 pub proof fn replace_within(before: [Step], removed: [Step], added: [Step], after: [Step]) {
-  require step.agree(added, removed) and are_refused_alike(added, removed)
+  require meaning.agree(added, removed) and are_refused_alike(added, removed)
 
   claim are_refused_alike(before + added + after, before + removed + after)
 
@@ -21,8 +22,8 @@ pub proof fn replace_within(before: [Step], removed: [Step], added: [Step], afte
     exact_stays_listed(before + added + after, day.number)
       == exact_stays_listed(before + removed + after, day.number)
   } by {
-    step.follow_in_turn(before, added, day.number)
-    step.follow_in_turn(before, removed, day.number)
+    meaning.follow_in_turn(before, added, day.number)
+    meaning.follow_in_turn(before, removed, day.number)
     stays_listed_in_turn(before, added, day.number)
     stays_listed_in_turn(before, removed, day.number)
   }
@@ -134,10 +135,10 @@ proof fn end_to_end_is_settled(
   last_working_day_is_settled(workdays, other, day)
 
   // The month that it aims for is listed, since the step lands there or in a listed one before it.
-  step.month_reached(:months(count), day)
-  step.month_reached(:end_of(:month), same_day)
-  step.modified_following_stops_at_month_end(workdays, same_day)
-  step.following_is_in_month(workdays, same_day, 0)
+  meaning.month_reached(:months(count), day)
+  meaning.month_reached(:end_of(:month), same_day)
+  meaning.modified_following_stops_at_month_end(workdays, same_day)
+  meaning.following_is_in_month(workdays, same_day, 0)
   working.an_unlisted_month_is_not_skipped(workdays, month + count)
   prove exact_lists(workdays, same_day) and exact_lists(workdays, end)
 
@@ -157,7 +158,7 @@ proof fn last_working_day_is_settled(workdays: WorkingCalendar, other: WorkingCa
     == (day == exact_last_working_day(workdays, month))
 
   spec end = exact_month_start(month + 1) - 1
-  step.month_reached(:end_of(:month), day)
+  meaning.month_reached(:end_of(:month), day)
   working.listed_moves_are_alike(workdays, other, end, 0)
   if day == exact_preceding(other, end) {
     calendar.day_is_in_its_month(day)

@@ -1,4 +1,4 @@
-part of step
+part of meaning
 
 pub proof fn follow_in_turn(first: [Step], second: [Step], day: Int) {
   claim exact_follow(first + second, day) == exact_follow(second, exact_follow(first, day))
@@ -172,7 +172,7 @@ pub proof fn follow_repeats(steps: [Step], day: Int, cycles: Int) {
   }
 }
 
-proof fn move_repeats(step: Step, day: Int, cycles: Int) {
+pub proof fn move_repeats(step: Step, day: Int, cycles: Int) {
   spec shift = cycles * calendar.cycle_days
 
   claim if not has_a_holiday(step) {
