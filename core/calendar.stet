@@ -17,6 +17,9 @@ pub const first_day = -719_528
 pub const last_day = 2_932_896
 pub const date_count = last_day - first_day + 1
 
+type FirstCycleDay = Int where first_day <= it < first_day + cycle_days
+type FirstCycleMonth = Int where 0 <= it < cycle_months
+
 // The days and months that one step can reach from a Date. They're the 10,000 years of a Date, as
 // many again on each side, and a cycle to spare.
 pub type NearDay = Int where first_day - 26 * cycle_days <= it <= last_day + 26 * cycle_days
@@ -26,10 +29,27 @@ pub type NearMonth = Int where -26 * cycle_months <= it < 51 * cycle_months
 pub fn month_of(day: DayNumber) -> NearMonth {
   claim never panics
   claim terminates
-  claim result == exact_month_of(day) by { date_is_on_the_calendar(Date.from_day_number(day)) }
+  claim result == exact_month_of(day)
 
-  date = Date.from_day_number(day)
-  date.year * 12 + date.month - 1
+  elapsed = day - first_day
+  elapsed / cycle_days * cycle_months + month_in_first_cycle(first_day + elapsed % cycle_days)
+}
+
+// No month starts half a month away from where it would if they were all equally long. So the
+// nearest of those starts is that of the day's month or the next.
+inline fn month_in_first_cycle(day: FirstCycleDay) -> FirstCycleMonth {
+  claim never panics
+  claim terminates
+  claim result == exact_month_of(day)
+
+  nearest = ((day - first_day) * cycle_months + cycle_days / 2) / cycle_days
+  proof {
+    day_is_in_its_month(day)
+    months_are_nearly_even(exact_month_of(day))
+    months_are_nearly_even(exact_month_of(day) + 1)
+  }
+
+  nearest - Int(day < month_starts.days[nearest])
 }
 
 pub fn year_of(day: DayNumber) -> Int { month_of(day).floor_div(12) }
@@ -41,20 +61,21 @@ pub fn month_start(month: NearMonth) -> NearDay {
   claim result == exact_month_start(month)
 
   in_cycle = month.floor_mod(cycle_months)
-  month.floor_div(cycle_months) * cycle_days + first_cycle.starts[in_cycle]
+  month.floor_div(cycle_months) * cycle_days + month_starts.days[in_cycle]
 }
 
-// Looking up a month's first day is much faster than working it out.
-const first_cycle = Cycle.new()
+// The first day of each month of the first cycle, and of the month after those. Looking one up is
+// much faster than working it out.
+const month_starts = MonthStarts.new()
 
-type InCycle = Int where first_day <= it < first_day + cycle_days
+type MonthStarts { days: List<StartDay> } where days.size == cycle_months + 1
+  claim every month, start in @days { start == exact_month_start(month) }
 
-type Cycle { starts: List<InCycle> } where starts.size == cycle_months
-  claim every month, start in @starts { start == exact_month_start(month) }
+type StartDay = Int where first_day <= it <= first_day + cycle_days
 
-fn Cycle.new() -> Cycle {
-  Cycle {
-    starts: List.filled_by(cycle_months, month => {
+fn MonthStarts.new() -> MonthStarts {
+  MonthStarts {
+    days: List.filled_by(cycle_months + 1, month => {
       Date { year: month / 12, month: month % 12 + 1, day: 1 }.day_number()
     }),
   }

@@ -10,6 +10,13 @@ test "a month starts and ends where the time package says" (date: Date) {
   expect month_start(month + 1) == date.year_month().last_day().day_number() + 1
 }
 
+test "every day of a cycle is found in its month" {
+  for day in day_of("2000-01-01")..day_of("2400-01-01") {
+    date = Date.from_day_number(day)
+    expect month_of(day) == date.year * 12 + date.month - 1
+  }
+}
+
 test "the calendar goes on past both ends of a Date's range" {
   expect month_start(-1) == first_day - 31
   expect month_start(-12) == first_day - 365

@@ -19,6 +19,12 @@ pub proof fn months_are_in_order(earlier: Int, later: Int) {
   }
 }
 
+// A month starts within five days of where it would if all months were equally long.
+pub proof fn months_are_nearly_even(month: Int) {
+  claim ((exact_month_start(month) - first_day) * cycle_months - month * cycle_days).abs()
+    <= 5 * cycle_months
+}
+
 pub proof fn day_is_in_its_month(day: Int) {
   claim exact_month_start(exact_month_of(day)) <= day < exact_month_start(exact_month_of(day) + 1)
 }
