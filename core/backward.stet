@@ -9,8 +9,9 @@ part proofs/backward
 import time { Date, DayNumber }
 import ./calendar { first_day, last_day }
 import ./meaning { AnyDay, exact_follow, exact_move, keeps_order }
-import ./move { longest_move, moved }
+import ./move { moved }
 import ./step { Step }
+import ./wide { RuleDay, StepDay, farthest, longest_move, longest_step_back }
 
 // Lists the dates from which the steps lead to the target, earliest first.
 pub fn starts_for(steps: [Step], target: DayNumber) -> List<Date> {
@@ -39,12 +40,9 @@ pub fn starts_for(steps: [Step], target: DayNumber) -> List<Date> {
   dates_in(edges)
 }
 
-// One step moves an edge by no more than this. It takes two searches and a move, at most.
-const longest_step_back = 4 * longest_move
-
 // Returns the set of days that the step takes into this set.
 fn edges_before(step: Step, edges: [i128]) -> List<i128> {
-  proved require are_within(edges, 1 << 77)
+  proved require are_within(edges, farthest)
 
   claim never panics
   claim terminates
@@ -76,9 +74,8 @@ fn edges_before(step: Step, edges: [i128]) -> List<i128> {
 }
 
 // Flips each day that the step takes to the edge or beyond.
-fn flip_days_that_reach(edit edges: List<i128>, step: Step, edge: i128) {
+inline fn flip_days_that_reach(edit edges: List<i128>, step: Step, edge: RuleDay) {
   proved require rises(edges)
-  require -(1 << 77) <= edge <= 1 << 77
 
   claim never panics
   claim terminates
@@ -92,6 +89,12 @@ fn flip_days_that_reach(edit edges: List<i128>, step: Step, edge: i128) {
     (old edges).has(kept) or (kept - edge).abs() <= longest_step_back
   }
 
+  // A day offset needs no search.
+  if step is :days(count) {
+    flip_from(edit edges, edge - count)
+    return
+  }
+
   :months_end_to_end(count, workdays) = step else {
     flip_from(edit edges, first_to_reach(step, edge))
     return
@@ -103,7 +106,7 @@ fn flip_days_that_reach(edit edges: List<i128>, step: Step, edge: i128) {
   // A month's last working day may go further than the closed days after it.
   working_day = moved(:preceding(workdays), first - 1)
   proof only_one_earlier_day_reaches(count, workdays, edge, first)
-  if moved(step, working_day) >= edge {
+  if reaches(step, working_day, edge) {
     flip_from(edit edges, working_day)
     flip_from(edit edges, working_day + 1)
   }
@@ -132,7 +135,7 @@ fn flip_from(edit edges: List<i128>, first: i128) {
 // Returns the first day that the step takes to the edge or beyond. Every later day gets there too.
 fn first_to_reach(step: Step, edge: i128) -> i128 {
   proved require step is not :months_end_to_end(_, _)
-  require -(1 << 77) - longest_step_back <= edge <= (1 << 77) + longest_step_back
+  require -farthest - longest_step_back <= edge <= farthest + longest_step_back
 
   claim never panics
   claim terminates
@@ -143,19 +146,17 @@ fn first_to_reach(step: Step, edge: i128) -> i128 {
     keeps_its_side(step, result, day.number)
   }
 
-  if step is :days(count) { return edge - count }
-
   // Days that are close together move about equally far, so the search widens from this guess.
   guess = edge - (moved(step, edge) - edge)
   var low = guess - 1, high = guess
-  while moved(step, low) >= edge {
+  while reaches(step, low, edge) {
     invariant edge - 4 * longest_move <= low < high
     decreases low - edge + 4 * longest_move
 
     low -= high - low
   }
 
-  while moved(step, high) < edge {
+  while not reaches(step, high, edge) {
     invariant low < high <= edge + 8 * longest_move
     decreases edge + 8 * longest_move - high
 
@@ -169,10 +170,20 @@ fn first_to_reach(step: Step, edge: i128) -> i128 {
     decreases high - low
 
     middle = low + (high - low) / 2
-    if moved(step, middle) < edge { low = middle } else { high = middle }
+    if reaches(step, middle, edge) { high = middle } else { low = middle }
   }
 
   high
+}
+
+// Whether the step takes the day to the edge or beyond.
+fn reaches(step: Step, day: StepDay, edge: i128) -> Bool {
+  claim never panics
+  claim terminates
+  claim result == (exact_move(step, day) >= edge)
+  claim (exact_move(step, day) - day).abs() <= longest_move  // This is what ends a search.
+
+  moved(step, day) >= edge
 }
 
 // Lists the days of a set that are on the calendar, earliest first.

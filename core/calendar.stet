@@ -7,6 +7,7 @@
 part proofs/calendar
 
 import time { Date, DayNumber }
+import ./wide { StepDay, divided }
 
 // Dates and weekdays both repeat after 400 years, since that's a whole number of weeks.
 pub const cycle_days = 146_097
@@ -20,24 +21,39 @@ pub const date_count = last_day - first_day + 1
 type FirstCycleDay = Int where first_day <= it < first_day + cycle_days
 type FirstCycleMonth = Int where 0 <= it < cycle_months
 
-// The days and months that one step can reach from a Date. They're the 10,000 years of a Date, as
-// many again on each side, and a cycle to spare.
-pub type NearDay = Int where first_day - 26 * cycle_days <= it <= last_day + 26 * cycle_days
-pub type NearMonth = Int where -26 * cycle_months <= it < 51 * cycle_months
+// Enough for the largest month offset, and the month after that.
+type MonthsLater = Int where -120_000 <= it <= 120_000
+
+// Cycles are counted from the one that starts in the year 0.
+pub type Month { cycle: Int, in_cycle: FirstCycleMonth }
 
 // Returns the month that a day is in.
-pub fn month_of(day: DayNumber) -> NearMonth {
+pub inline fn Month.of(day: StepDay) -> Month {
   claim never panics
   claim terminates
-  claim result == exact_month_of(day)
+  claim result.number() == exact_month_of(day)
 
-  elapsed = day - first_day
-  elapsed / cycle_days * cycle_months + month_in_first_cycle(first_day + elapsed % cycle_days)
+  (cycle, elapsed) = divided(day - first_day, cycle_days)
+  Month { cycle: Int(cycle), in_cycle: month_in_first_cycle(first_day + elapsed) }
 }
+
+// Returns the first day of the month that's this many after it.
+pub inline fn Month.start(self, later: MonthsLater = 0) -> i128 {
+  claim never panics
+  claim terminates
+  claim result == exact_month_start(@number() + later)
+
+  month = @in_cycle + later
+  in_first_cycle = month_starts.days[month.floor_mod(cycle_months)]
+  i128(@cycle) * cycle_days + (month.floor_div(cycle_months) * cycle_days + in_first_cycle)
+}
+
+// This is 0 for January.
+pub fn Month.in_year(self) -> Int { @in_cycle % 12 }
 
 // No month starts half a month away from where it would if they were all equally long. So the
 // nearest of those starts is that of the day's month or the next.
-inline fn month_in_first_cycle(day: FirstCycleDay) -> FirstCycleMonth {
+fn month_in_first_cycle(day: FirstCycleDay) -> FirstCycleMonth {
   claim never panics
   claim terminates
   claim result == exact_month_of(day)
@@ -52,16 +68,9 @@ inline fn month_in_first_cycle(day: FirstCycleDay) -> FirstCycleMonth {
   nearest - Int(day < month_starts.days[nearest])
 }
 
-pub fn year_of(day: DayNumber) -> Int { month_of(day).floor_div(12) }
-
-// Returns the first day of a month.
-pub fn month_start(month: NearMonth) -> NearDay {
-  claim never panics
-  claim terminates
-  claim result == exact_month_start(month)
-
-  in_cycle = month.floor_mod(cycle_months)
-  month.floor_div(cycle_months) * cycle_days + month_starts.days[in_cycle]
+pub fn year_of(day: DayNumber) -> Int {
+  month = Month.of(day)
+  month.cycle * 400 + month.in_cycle / 12
 }
 
 // The first day of each month of the first cycle, and of the month after those. Looking one up is
@@ -82,6 +91,8 @@ fn MonthStarts.new() -> MonthStarts {
 }
 
 // Claims use the exact_ functions, whose numbers can't overflow.
+
+pub spec fn Month.number(self) -> Int { @cycle * cycle_months + @in_cycle }
 
 pub spec fn exact_month_of(day: Int) -> Int {
   opaque

@@ -4,8 +4,9 @@ part proofs/strict
 
 import time { DayNumber }
 import ./meaning { AnyDay, exact_follow, exact_move }
-import ./move { longest_move, moved }
+import ./move { moved }
 import ./step { Step, calendar_of }
+import ./wide { longest_move }
 import ./working { exact_lists }
 
 // Whether each working-day step starts and lands in the listed years of its own calendar.

@@ -71,16 +71,15 @@ proof fn modified_following_keeps_order(workdays: WorkingCalendar, earlier: Int,
 }
 
 // The next working day is in the same month if it comes before the next month starts.
-pub proof fn following_is_in_month(workdays: WorkingCalendar, day: Int, cycles: Int) {
-  spec real = day + cycles * cycle_days
-  spec following = exact_following(workdays, real)
+pub proof fn following_is_in_month(workdays: WorkingCalendar, day: Int) {
+  spec month = exact_month_of(day)
+  spec following = exact_following(workdays, day)
 
-  claim (exact_month_of(following) == exact_month_of(real))
-    == (following - cycles * cycle_days < exact_month_start(exact_month_of(day) + 1))
+  claim (exact_month_of(following) == month) == (following < exact_month_start(month + 1))
 
-  working.no_working_day_is_skipped(workdays, real, real)
-  calendar.months_follow_days(real, following)
-  calendar.day_is_in_one_month(following, exact_month_of(real) + 1)
+  working.no_working_day_is_skipped(workdays, day, day)
+  calendar.months_follow_days(day, following)
+  calendar.day_is_in_one_month(following, month + 1)
 }
 
 // Where modified following turns back, it goes to the month's last working day.
@@ -94,7 +93,7 @@ pub proof fn modified_following_stops_at_month_end(workdays: WorkingCalendar, da
   claim exact_modified_following(workdays, day) <= last
 
   spec end = exact_month_start(month + 1)
-  following_is_in_month(workdays, day, 0)
+  following_is_in_month(workdays, day)
   calendar.day_is_in_its_month(day)
   working.numbers_are_in_order(workdays, day + 1, end)
   working.a_lower_number_is_earlier(workdays, working.exact_number(workdays, day), end)
@@ -172,7 +171,7 @@ pub proof fn follow_repeats(steps: [Step], day: Int, cycles: Int) {
   }
 }
 
-pub proof fn move_repeats(step: Step, day: Int, cycles: Int) {
+proof fn move_repeats(step: Step, day: Int, cycles: Int) {
   spec shift = cycles * calendar.cycle_days
 
   claim if not has_a_holiday(step) {

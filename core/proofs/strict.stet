@@ -138,7 +138,7 @@ proof fn end_to_end_is_settled(
   meaning.month_reached(:months(count), day)
   meaning.month_reached(:end_of(:month), same_day)
   meaning.modified_following_stops_at_month_end(workdays, same_day)
-  meaning.following_is_in_month(workdays, same_day, 0)
+  meaning.following_is_in_month(workdays, same_day)
   working.an_unlisted_month_is_not_skipped(workdays, month + count)
   prove exact_lists(workdays, same_day) and exact_lists(workdays, end)
 

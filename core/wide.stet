@@ -1,0 +1,44 @@
+// Enough steps can take a day further than an Int can count, so a day that may be off the calendar
+// is an i128. These limits only serve to prove that it never overflows, and no rule can reach them.
+// Each follows from the ones above it.
+
+import ./calendar { date_count }
+
+// A count of working days is less than `date_count`, and passes at most as many holidays. Each of
+// those days takes at most a week, which makes 14 times `date_count`. The 15th is to spare.
+pub const longest_count = 15 * date_count
+
+// Months end to end is the longest step, since it adds such a count to a month offset. That's less
+// than `date_count` days, and one more `date_count` is to spare.
+pub const longest_move = longest_count + 2 * date_count
+
+// Undoing a step takes at most two searches and a move, which leaves a fourth to spare.
+pub const longest_step_back = 4 * longest_move
+
+// No list is longer than this.
+const most_steps = 1 << 48
+
+// No rule leads further from a Date than this, forward or backward.
+pub const farthest = i128(most_steps + 1) * longest_step_back
+
+// Each layer of the code looks at most a few moves past the days that it's given, so the layer
+// below it takes twice the range, which is far more than it needs.
+pub const step_limit = 2 * farthest
+
+// A day between two steps of a rule.
+pub type RuleDay = i128 where -farthest <= it <= farthest
+
+// A day that's given to one step. Running backward tries some that are past a RuleDay.
+pub type StepDay = i128 where -step_limit <= it <= step_limit
+
+// Returns the quotient, rounded down, and the remainder.
+pub inline fn divided(number: i128, divisor: Int) -> (i128, Int) {
+  require divisor > 0
+
+  // Real dates fit an Int, which is much faster to divide.
+  if Int.of(number) is some(narrow) {
+    return (narrow.floor_div(divisor), narrow.floor_mod(divisor))
+  }
+
+  (number.floor_div(divisor), Int(number.floor_mod(divisor)))
+}
