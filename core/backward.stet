@@ -104,7 +104,7 @@ inline fn flip_days_that_reach(edit edges: List<i128>, step: Step, edge: RuleDay
   flip_from(edit edges, first)
 
   // A month's last working day may go further than the closed days after it.
-  working_day = moved(:preceding(workdays), first - 1)
+  working_day = workdays.preceding(first - 1)
   proof only_one_earlier_day_reaches(count, workdays, edge, first)
   if reaches(step, working_day, edge) {
     flip_from(edit edges, working_day)
@@ -181,7 +181,7 @@ fn reaches(step: Step, day: StepDay, edge: i128) -> Bool {
   claim never panics
   claim terminates
   claim result == (exact_move(step, day) >= edge)
-  claim (exact_move(step, day) - day).abs() <= longest_move  // This is what ends a search.
+  claim -longest_move <= exact_move(step, day) - day <= longest_move  // So each search ends.
 
   moved(step, day) >= edge
 }

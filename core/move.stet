@@ -3,7 +3,7 @@
 import time { DayNumber }
 import ./calendar { Month }
 import ./meaning { exact_follow, exact_months_later, exact_move }
-import ./step { DayOffset, MonthOffset, Period, Step, Weekday, a_monday }
+import ./step { MonthOffset, Period, Step, Weekday, a_monday }
 import ./wide { StepDay, divided, farthest, longest_move, step_limit }
 import ./working { WorkingCalendar }
 
@@ -17,7 +17,7 @@ pub fn follow(steps: [Step], start: DayNumber) -> i128 {
   var day: i128 = start
   for at, step in steps {
     invariant day == exact_follow(steps[..at], start)
-    invariant (day - start).abs() <= at * longest_move
+    invariant -at * longest_move <= day - start <= at * longest_move
 
     day = moved(step, day)
   }
@@ -25,15 +25,15 @@ pub fn follow(steps: [Step], start: DayNumber) -> i128 {
   day
 }
 
-// Returns the day that one step leads to. It's inline, and has no StepDay to test in a development
-// build, since either would add a quarter to the time of a weekday move.
+// Returns the day that one step leads to. It's inline, and has no StepDay to test, since a call or
+// a test takes nearly as long as a weekday move.
 pub inline fn moved(step: Step, day: i128) -> i128 {
   proved require -step_limit <= day <= step_limit
 
   claim never panics
   claim terminates
   claim result == exact_move(step, day)
-  claim (result - day).abs() <= longest_move
+  claim day - longest_move <= result <= day + longest_move
 
   match step {
     :days(count) => day + count
@@ -44,9 +44,9 @@ pub inline fn moved(step: Step, day: i128) -> i128 {
     :on_or_after(weekday) => first_from(day, weekday)
     :previous(weekday) => first_from(day - 7, weekday)
     :on_or_before(weekday) => first_from(day - 6, weekday)
-    :working_days(count, workdays) => count_from(day, count, workdays)
-    :following(workdays) => count_from(day, 0, workdays)
-    :preceding(workdays) => count_from(day + 1, -1, workdays)
+    :working_days(count, workdays) => workdays.counted(day, count)
+    :following(workdays) => workdays.following(day)
+    :preceding(workdays) => workdays.preceding(day)
     :modified_following(workdays) => modified_following(day, workdays)
     :months_end_to_end(count, workdays) => end_to_end(day, count, workdays)
   }
@@ -70,34 +70,35 @@ inline fn first_from(earliest: i128, weekday: Weekday) -> i128 {
 }
 
 fn modified_following(day: StepDay, workdays: WorkingCalendar) -> i128 {
-  following = count_from(day, 0, workdays)
+  claim never panics
+  claim terminates
+  claim result == exact_move(:modified_following(workdays), day)
+  claim day - longest_move <= result <= day + longest_move
+
+  following = workdays.following(day)
   proof meaning.following_is_in_month(workdays, day)
   is_in_month = following == day or following < Month.of(day).start(1)
-  if is_in_month { following } else { count_from(day + 1, -1, workdays) }
+  if is_in_month { following } else { workdays.preceding(day) }
 }
 
 fn end_to_end(day: StepDay, count: MonthOffset, workdays: WorkingCalendar) -> i128 {
   claim never panics
   claim terminates
   claim result == exact_move(:months_end_to_end(count, workdays), day)
-  claim (result - day).abs() <= longest_move
+  claim day - longest_move <= result <= day + longest_move
 
   month = Month.of(day)
-  end = month.start(count + 1)
+  last = month.start(count + 1) - 1
   proof {
     meaning.month_reached(:months(count), day)
     meaning.modified_following_stops_at_month_end(workdays, exact_months_later(day, count))
   }
 
-  if day != count_from(month.start(1), -1, workdays) {
-    following = count_from(same_day_in(month, day, count), 0, workdays)
-    if following < end { return following }
+  if day != workdays.preceding(month.start(1) - 1) {
+    following = workdays.following(same_day_in(month, day, count))
+    if following <= last { return following }
   }
 
   // This is also where modified following turns back to.
-  count_from(end, -1, workdays)
-}
-
-fn count_from(day: i128, count: DayOffset, workdays: WorkingCalendar) -> i128 {
-  day + workdays.distance(day, count)
+  workdays.preceding(last)
 }

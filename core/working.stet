@@ -1,7 +1,8 @@
 // Working calendars, which say on which days of the endless calendar people work.
 //
 // The working days are numbered in order, as a Workweek's open days are, but with the holidays left
-// out. So a move by any count is one addition, between two binary searches.
+// out. So a move by any count is one addition. A binary search counts the holidays before its
+// start, and it takes a second one only if it passes a holiday.
 
 part proofs/working
 
@@ -12,7 +13,7 @@ import ./meaning { AnyDay }
 import ./step { DayOffset, Weekday }
 import ./workweek { Workweek }
 
-// Every step has a calendar of its own, so copies share their holidays.
+// Each working-day step holds a copy of its calendar, so the copies share their holidays.
 pub type WorkingCalendar { contents: Frozen<Contents> }
 
 // Without this, callers couldn't compare steps.
@@ -154,32 +155,79 @@ fn WorkingCalendar.works_on(self, day: DayNumber) -> Bool {
   @contents.week.is_open(day) and holidays.get(count_below(holidays, day)) != day
 }
 
-// Returns the days from this day to the one that's `count` working days away. The day itself isn't
-// counted, and a count of zero goes to the first working day on or after it.
-internal fn WorkingCalendar.distance(self, day: i128, count: DayOffset) -> Int {
+// Returns the first working day on or after this day.
+internal fn WorkingCalendar.following(self, day: i128) -> i128 {
+  require -(1 << 79) - 1 <= day <= (1 << 79) + 1
+
+  claim never panics
+  claim terminates
+  claim result == exact_following(self, day)
+  claim -15 * date_count <= result - day <= 15 * date_count
+
+  if @is_working_date(day) { day } else { @offset_from(day, 0) }
+}
+
+// Returns the last working day on or before this day. That's the one before the first working day
+// after it.
+internal fn WorkingCalendar.preceding(self, day: i128) -> i128 {
+  require -(1 << 79) - 1 <= day <= (1 << 79) + 1
+
+  claim never panics
+  claim terminates
+  claim result == exact_preceding(self, day)
+  claim -15 * date_count <= result - day <= 15 * date_count
+
+  if @is_working_date(day) { day } else { @offset_from(day + 1, -1) }
+}
+
+// Returns the working day that's `count` working days away. The day itself isn't counted.
+internal fn WorkingCalendar.counted(self, day: i128, count: DayOffset) -> i128 {
+  require -(1 << 79) <= day <= (1 << 79)
+
+  claim never panics
+  claim terminates
+  claim result == exact_counted(self, day, count)
+  claim -15 * date_count <= result - day <= 15 * date_count
+
+  if count > 0 { return @offset_from(day + 1, count - 1) }
+  match count {
+    0 => @following(day)
+    -1 => @preceding(day - 1)
+    else => @offset_from(day, count)
+  }
+}
+
+// Following and preceding mostly start on a working day, and this finds that out in less time than
+// `offset_from` would. It's false off the calendar, where they take the long way.
+fn WorkingCalendar.is_working_date(self, day: i128) -> Bool {
+  claim never panics
+  claim terminates
+  claim if result {
+    exact_following(self, day) == day and exact_preceding(self, day) == day
+  }
+
+  proof each_working_day_counts(self, day)
+  proof a_number_has_one_day(self, exact_number(self, day), day)
+  DayNumber.of(day) is some(in_range) and @works_on(in_range)
+}
+
+// Finds the first working day on or after this day, and returns the one whose number is `offset`
+// more than that one's.
+fn WorkingCalendar.offset_from(self, day: i128, offset: DayOffset) -> i128 {
   require -(1 << 80) <= day <= 1 << 80
 
   claim never panics
   claim terminates
-  claim day + result == exact_counted(self, day, count)
-  claim -15 * date_count <= result <= 15 * date_count
+  claim result == exact_day(self, exact_number(self, day) + offset)
+  claim -15 * date_count < result - day < 15 * date_count
 
-  // Following and preceding mostly start on a working day, and then there's nothing to count.
-  if -1 <= count <= 0 and DayNumber.of(day + count) is some(nearest) and @works_on(nearest) {
-    proof each_working_day_counts(self, nearest)
-    proof a_number_has_one_day(self, exact_number(self, nearest), nearest)
-    return count
-  }
-
-  (from, ahead) = if count > 0 { (day + 1, count - 1) } else { (day, count) }
-  before = count_below(@contents.holidays, from)
-  number = @contents.week.number_from(from) - before + ahead
+  before = count_below(@contents.holidays, day)
+  number = @contents.week.number_from(day) - before + offset
 
   // Most moves pass no holiday.
   passed = count_below_from_guess(@contents.resumes, number + 1, before)
-  proof each_working_day_counts(self, day)
   proof a_move_has_a_limit(self, number, day)
-  Int(@contents.week.day_numbered(number + passed) - day)
+  @contents.week.day_numbered(number + passed)
 }
 
 // Claims use the exact_ functions, whose numbers can't overflow.
