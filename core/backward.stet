@@ -135,6 +135,8 @@ fn flip_from(edit edges: List<i128>, first: i128) {
 // Returns the first day that the step takes to the edge or beyond. Every later day gets there too.
 fn first_to_reach(step: Step, edge: i128) -> i128 {
   proved require step is not :months_end_to_end(_, _)
+
+  // For months end to end, the edge may be the result of another search.
   require -farthest - longest_step_back <= edge <= farthest + longest_step_back
 
   claim never panics
@@ -147,6 +149,8 @@ fn first_to_reach(step: Step, edge: i128) -> i128 {
   }
 
   // Days that are close together move about equally far, so the search widens from this guess.
+  // The answer is within one move of the edge. Each end stops at most one doubling past it, which
+  // keeps `low` within four moves of the edge, and `high` within eight.
   guess = edge - (moved(step, edge) - edge)
   var low = guess - 1, high = guess
   while reaches(step, low, edge) {

@@ -1,8 +1,8 @@
 // The Gregorian calendar, continued without end in both directions, so that a rule can pass outside
 // the years of a time.Date on the way to its result.
 //
-// A day is a count from January 1, 1970, as in Date.day_number. A month is a count from January of
-// the year 0. Anything outside the first 400 years is looked up at its place in that first cycle.
+// A day is a count from January 1, 1970, as in Date.day_number. In claims, a month is a count from
+// January of the year 0. Any month is looked up at its place in the first cycle of 400 years.
 
 part proofs/calendar
 

@@ -1,6 +1,6 @@
 // Enough steps can take a day further than an Int can count, so a day that may be off the calendar
-// is an i128. These limits only serve to prove that it never overflows, and no rule can reach them.
-// Each follows from the ones above it.
+// is an i128. These limits only serve to prove that it never overflows, and no rule goes past them.
+// Each follows from the ones above it, and the last is under 2^80.
 
 import ./calendar { date_count }
 
@@ -21,15 +21,23 @@ const most_steps = 1 << 48
 // No rule leads further from a Date than this, forward or backward.
 pub const farthest = i128(most_steps + 1) * longest_step_back
 
-// Each layer of the code looks at most a few moves past the days that it's given, so the layer
-// below it takes twice the range, which is far more than it needs.
-pub const step_limit = 2 * farthest
-
 // A day between two steps of a rule.
 pub type RuleDay = i128 where -farthest <= it <= farthest
 
+// Each layer of the code goes at most a few moves past the days that it's given. So the next layer
+// takes twice the range, which is far more than it needs.
+pub const step_limit = 2 * farthest
+pub const count_limit = 2 * step_limit
+const week_limit = 2 * count_limit
+
 // A day that's given to one step. Running backward tries some that are past a RuleDay.
 pub type StepDay = i128 where -step_limit <= it <= step_limit
+
+// A day that a step counts working days from. It may be a month offset past a StepDay.
+pub type CountDay = i128 where -count_limit <= it <= count_limit
+
+// A day or an open day's number, as a count gives them to its Workweek.
+pub type WeekNumber = i128 where -week_limit <= it <= week_limit
 
 // Returns the quotient, rounded down, and the remainder.
 pub inline fn divided(number: i128, divisor: Int) -> (i128, Int) {

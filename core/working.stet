@@ -11,6 +11,7 @@ import ./ascending { count_below, count_below_from_guess, exact_below, never_fal
 import ./calendar { date_count, exact_year_of, year_of }
 import ./meaning { AnyDay }
 import ./step { DayOffset, Weekday }
+import ./wide { CountDay, StepDay, count_limit, longest_count }
 import ./workweek { Workweek }
 
 // Each working-day step holds a copy of its calendar, so the copies share their holidays.
@@ -156,38 +157,32 @@ fn WorkingCalendar.works_on(self, day: DayNumber) -> Bool {
 }
 
 // Returns the first working day on or after this day.
-internal fn WorkingCalendar.following(self, day: i128) -> i128 {
-  require -(1 << 79) - 1 <= day <= (1 << 79) + 1
-
+internal fn WorkingCalendar.following(self, day: CountDay) -> i128 {
   claim never panics
   claim terminates
   claim result == exact_following(self, day)
-  claim -15 * date_count <= result - day <= 15 * date_count
+  claim -longest_count <= result - day <= longest_count
 
   if @is_working_date(day) { day } else { @offset_from(day, 0) }
 }
 
 // Returns the last working day on or before this day. That's the one before the first working day
 // after it.
-internal fn WorkingCalendar.preceding(self, day: i128) -> i128 {
-  require -(1 << 79) - 1 <= day <= (1 << 79) + 1
-
+internal fn WorkingCalendar.preceding(self, day: CountDay) -> i128 {
   claim never panics
   claim terminates
   claim result == exact_preceding(self, day)
-  claim -15 * date_count <= result - day <= 15 * date_count
+  claim -longest_count <= result - day <= longest_count
 
   if @is_working_date(day) { day } else { @offset_from(day + 1, -1) }
 }
 
 // Returns the working day that's `count` working days away. The day itself isn't counted.
-internal fn WorkingCalendar.counted(self, day: i128, count: DayOffset) -> i128 {
-  require -(1 << 79) <= day <= (1 << 79)
-
+internal fn WorkingCalendar.counted(self, day: StepDay, count: DayOffset) -> i128 {
   claim never panics
   claim terminates
   claim result == exact_counted(self, day, count)
-  claim -15 * date_count <= result - day <= 15 * date_count
+  claim -longest_count <= result - day <= longest_count
 
   if count > 0 { return @offset_from(day + 1, count - 1) }
   match count {
@@ -214,12 +209,12 @@ fn WorkingCalendar.is_working_date(self, day: i128) -> Bool {
 // Finds the first working day on or after this day, and returns the one whose number is `offset`
 // more than that one's.
 fn WorkingCalendar.offset_from(self, day: i128, offset: DayOffset) -> i128 {
-  require -(1 << 80) <= day <= 1 << 80
+  require -count_limit <= day <= count_limit + 1  // Preceding starts a day later.
 
   claim never panics
   claim terminates
   claim result == exact_day(self, exact_number(self, day) + offset)
-  claim -15 * date_count < result - day < 15 * date_count
+  claim -longest_count < result - day < longest_count
 
   before = count_below(@contents.holidays, day)
   number = @contents.week.number_from(day) - before + offset

@@ -7,6 +7,7 @@ part proofs/workweek
 import time { DayNumber }
 import ./ascending { count_below, exact_below, rises }
 import ./step { Weekday, a_monday }
+import ./wide { WeekNumber }
 
 // Each open weekday is kept as its number of days after Monday.
 pub type Workweek { days: List<Int> } where 1 <= days.size <= 7
@@ -45,22 +46,18 @@ pub fn Workweek.is_open(self, day: DayNumber) -> Bool {
 }
 
 // Returns the number of the first open day on or after this one.
-pub fn Workweek.number_from(self, day: i128) -> i128 {
-  require -(1 << 90) <= day <= 1 << 90
-
+pub fn Workweek.number_from(self, day: WeekNumber) -> i128 {
   claim never panics
   claim terminates
   claim result == @exact_number(day)
-  claim result.abs() <= day.abs() + 18
+  claim result.abs() <= day.abs() + 18  // So it's at most a few weeks further out.
 
   weeks = (day - a_monday).floor_div(7)
   weeks * @days.size + count_below(@days, day - a_monday - weeks * 7)
 }
 
 // Returns the open day that has this number.
-pub fn Workweek.day_numbered(self, number: i128) -> i128 {
-  require -(1 << 100) <= number <= 1 << 100
-
+pub fn Workweek.day_numbered(self, number: WeekNumber) -> i128 {
   claim never panics
   claim terminates
   claim result == @exact_day(number)
