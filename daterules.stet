@@ -14,6 +14,7 @@ import time { Date }
 import ./core/backward
 import ./core/calendar { first_day, last_day }
 import ./core/cycle
+import ./core/delay
 import ./core/scan
 import ./core/simplify
 import ./core/meaning { exact_follow }
@@ -28,8 +29,8 @@ pub type Weekday = step.Weekday
 pub type DayOffset = step.DayOffset
 pub type MonthOffset = step.MonthOffset
 pub type WorkingCalendar = working.WorkingCalendar
-pub type Delay = cycle.Delay
-pub type Delays = cycle.Delays
+pub type Delay = delay.Delay
+pub type Delays = delay.Delays
 
 // A function from dates to dates, which takes its steps from first to last.
 //

@@ -4,19 +4,18 @@
 
 import time { Date, DayNumber }
 import ./calendar { cycle_days, first_day, last_day }
+import ./delay {
+  Delay, Delays, covers, differ, exact_delay, familiar_start, has_result, has_room, occurs, widened,
+}
 import ./meaning { exact_follow }
 import ./move { follow }
 import ./step { DayOffset, Step, has_holidays }
 
-// January 1, 2000. Any cycle would do, and this one gives examples that look familiar.
-pub const cycle_start = 10_957
+// Any cycle would do, and this one gives the examples that are preferred.
+const cycle_start = familiar_start
 const cycle_end = cycle_start + cycle_days
 
 type CycleDay = Int where cycle_start <= it < cycle_end
-
-// The days from a start to its result, which are negative if the result is earlier.
-pub data Delay { days: Int, start: Date }
-pub data Delays { shortest: Delay, longest: Delay }
 
 // Returns none if the steps take every date off the calendar.
 pub fn delays(steps: [Step]) -> Delays? {
@@ -50,14 +49,6 @@ pub fn delays(steps: [Step]) -> Delays? {
   }
 
   found
-}
-
-pub fn widened(found: Delays?, delay: Delay) -> Delays {
-  Delays { shortest, longest } = found else return Delays { shortest: delay, longest: delay }
-  Delays {
-    shortest: if delay.days < shortest.days { delay } else { shortest },
-    longest: if delay.days > longest.days { delay } else { longest },
-  }
 }
 
 // Returns the delay of the dates that a day stands for, or none if none of them has a result.
@@ -157,33 +148,6 @@ fn date_with_room(day: CycleDay, days: i128) -> Date? {
 
   start = try DayNumber.of(day + cycles * cycle_days)
   Date.from_day_number(start)
-}
-
-// The claims above are written in terms of these definitions.
-
-pub spec fn exact_delay(steps: [Step], start: Date) -> Int {
-  exact_follow(steps, time.epoch_day(start)) - time.epoch_day(start)
-}
-
-pub spec fn has_result(steps: [Step], start: Date) -> Bool {
-  has_room(start, exact_delay(steps, start))
-}
-
-spec fn has_room(start: Date, days: Int) -> Bool {
-  first_day <= time.epoch_day(start) + days <= last_day
-}
-
-pub spec fn occurs(steps: [Step], delay: Delay) -> Bool {
-  has_result(steps, delay.start) and exact_delay(steps, delay.start) == delay.days
-}
-
-pub spec fn covers(found: Delays?, days: Int) -> Bool {
-  found is some(ends) and ends.shortest.days <= days <= ends.longest.days
-}
-
-pub spec fn differ(left: [Step], right: [Step], start: Date) -> Bool {
-  exact_delay(left, start) != exact_delay(right, start)
-    and (has_result(left, start) or has_result(right, start))
 }
 
 // The day that stands for a date.

@@ -3,8 +3,8 @@
 
 import time { Date, DayNumber }
 import ./calendar { first_day, last_day }
-import ./cycle {
-  Delay, Delays, covers, cycle_start, differ, exact_delay, has_result, occurs, widened,
+import ./delay {
+  Delay, Delays, covers, differ, exact_delay, familiar_start, has_result, merged, occurs, widened,
 }
 import ./move { follow }
 import ./step { Step }
@@ -22,9 +22,9 @@ pub fn delays(steps: [Step]) -> Delays? {
     if has_result(steps, start) { covers(result, exact_delay(steps, start)) }
   }
 
-  later = delays_between(steps, cycle_start, last_day)
-  earlier = delays_between(steps, first_day, cycle_start - 1) else return later
-  widened(widened(later, earlier.shortest), earlier.longest)
+  later = delays_between(steps, familiar_start, last_day)
+  earlier = delays_between(steps, first_day, familiar_start - 1) else return later
+  merged(preferred: later, other: earlier)
 }
 
 // Each delay comes with its earliest start. Returns none if no start has a result.
@@ -54,8 +54,8 @@ pub fn find_difference(left: [Step], right: [Step]) -> Date? {
     every start: Date { not differ(left, right, start) }
   }
 
-  find_difference_between(left, right, cycle_start, last_day)
-    else find_difference_between(left, right, first_day, cycle_start - 1)
+  find_difference_between(left, right, familiar_start, last_day)
+    else find_difference_between(left, right, first_day, familiar_start - 1)
 }
 
 // Returns the earliest start for which two lists of steps give different results, if there is one.
