@@ -40,10 +40,10 @@ pub inline fn moved(step: Step, day: i128) -> i128 {
     :months(count) => same_day_in(Month.of(day), day, count)
     :start_of(period) => period_start(period, day, 0)
     :end_of(period) => period_start(period, day, period.months) - 1
-    :next(weekday) => first_from(day + 1, weekday)
-    :on_or_after(weekday) => first_from(day, weekday)
-    :previous(weekday) => first_from(day - 7, weekday)
-    :on_or_before(weekday) => first_from(day - 6, weekday)
+    :next(weekday) => first_from(day, 1, weekday)
+    :on_or_after(weekday) => first_from(day, 0, weekday)
+    :previous(weekday) => first_from(day, -7, weekday)
+    :on_or_before(weekday) => first_from(day, -6, weekday)
     :working_days(count, workdays) => workdays.counted(day, count)
     :following(workdays) => workdays.following(day)
     :preceding(workdays) => workdays.preceding(day)
@@ -63,10 +63,10 @@ fn period_start(period: Period, day: StepDay, months: MonthOffset) -> i128 {
   month.start(months - month.in_year() % period.months)
 }
 
-// Returns the first day that falls on this weekday, and isn't before `earliest`.
-inline fn first_from(earliest: i128, weekday: Weekday) -> i128 {
-  (_, wait) = divided(a_monday + Int(weekday) - earliest, 7)
-  earliest + wait
+// Returns the first day that falls on this weekday, and is at least `days` after `day`.
+inline fn first_from(day: i128, days: Int, weekday: Weekday) -> i128 {
+  (_, wait) = divided(a_monday + Int(weekday) - days - day, 7)
+  day + (days + wait)
 }
 
 fn modified_following(day: StepDay, workdays: WorkingCalendar) -> i128 {

@@ -2,6 +2,7 @@
 // is an i128. These limits only serve to prove that it never overflows, and no rule goes past them.
 // Each follows from the ones above it, and the last is under 2^80.
 
+import hint
 import ./calendar { date_count }
 
 // A count of working days is less than `date_count`, and passes at most as many holidays. Each of
@@ -48,5 +49,13 @@ pub inline fn divided(number: i128, divisor: Int) -> (i128, Int) {
     return (narrow.floor_div(divisor), narrow.floor_mod(divisor))
   }
 
+  divided_slowly(number, divisor)
+}
+
+// This takes hundreds of instructions, so it has one copy, away from the loops that divide.
+fn divided_slowly(number: i128, divisor: Int) -> (i128, Int) {
+  require divisor > 0
+
+  hint.no_inline()
   (number.floor_div(divisor), Int(number.floor_mod(divisor)))
 }

@@ -7,7 +7,7 @@ part proofs/workweek
 import time { DayNumber }
 import ./ascending { count_below, exact_below, rises }
 import ./step { Weekday, a_monday }
-import ./wide { WeekNumber }
+import ./wide { WeekNumber, divided }
 
 // Each open weekday is kept as its number of days after Monday.
 pub type Workweek { days: List<Int> } where 1 <= days.size <= 7
@@ -52,8 +52,8 @@ pub fn Workweek.number_from(self, day: WeekNumber) -> i128 {
   claim result == @exact_number(day)
   claim result.abs() <= day.abs() + 18  // So it's at most a few weeks further out.
 
-  weeks = (day - a_monday).floor_div(7)
-  weeks * @days.size + count_below(@days, day - a_monday - weeks * 7)
+  (weeks, in_week) = divided(day - a_monday, 7)
+  weeks * @days.size + count_below(@days, in_week)
 }
 
 // Returns the open day that has this number.
@@ -62,8 +62,8 @@ pub fn Workweek.day_numbered(self, number: WeekNumber) -> i128 {
   claim terminates
   claim result == @exact_day(number)
 
-  weeks = number.floor_div(@days.size)
-  a_monday + weeks * 7 + @days[Int(number - weeks * @days.size)]
+  (weeks, in_week) = divided(number, @days.size)
+  a_monday + weeks * 7 + @days[in_week]
 }
 
 // Claims use the exact_ functions, whose numbers can't overflow.
