@@ -8,12 +8,12 @@
 must be proved
 
 part laws/steps, laws/working_days, laws/chains, laws/strict, laws/names
-part laws/proofs/rules
+part laws/proofs/rules, laws/proofs/strict, laws/proofs/names
 
 import time { Date }
 import ./core/calendar
 import ./core/meaning
-import ./core/step { has_holidays }
+import ./core/step { calendar_of, has_holidays }
 import ./core/strict
-import ./core/working { exact_number, is_listed_year }
+import ./core/working { exact_is_working, exact_lists, exact_number, is_listed_year }
 import ./daterules { DayOffset, MonthOffset, Period, Rule, Step, Weekday, WorkingCalendar }

@@ -6,6 +6,7 @@ import ./hop { Hop }
 import ./meaning { AnyDay, agree, exact_follow }
 import ./step { DayOffset, MonthOffset, Period, Step, calendar_of }
 import ./strict { are_refused_alike, has_no_calendar }
+import ./working { has_same_days }
 
 const longest_run = 3
 
@@ -151,7 +152,7 @@ fn by_working_days(run: [Step]) -> List<Step>? {
   [first, last] = run else return none
   workdays = try calendar_of(first)
   later = try calendar_of(last)
-  if not workdays.has_same_days(later) { return none }
+  if not has_same_days(workdays, later) { return none }
 
   match run {
     [:working_days(one, _), :working_days(other, _)] if one.sign() == other.sign() => {

@@ -40,7 +40,7 @@ pub spec fn exact_stays_listed(steps: [Step], start: Int) -> Bool {
   exact_stays_listed(others, start) and is_listed_move(last, exact_follow(others, start))
 }
 
-spec fn is_listed_move(step: Step, day: Int) -> Bool {
+pub spec fn is_listed_move(step: Step, day: Int) -> Bool {
   workdays = calendar_of(step) else return true
   exact_lists(workdays, day) and exact_lists(workdays, exact_move(step, day))
 }

@@ -120,22 +120,25 @@ internal fn WorkingCalendar.lists(self, day: i128) -> Bool {
   year_of(holidays[0]) <= year <= year_of(holidays[holidays.size - 1])
 }
 
-internal fn WorkingCalendar.has_same_days(self, other: WorkingCalendar) -> Bool {
+// Whether two calendars have the same weekend and the same holidays, whatever their names. It isn't
+// a method, since a `pub` one would be open to the package's users.
+pub fn has_same_days(one: WorkingCalendar, other: WorkingCalendar) -> Bool {
   claim never panics
   claim terminates
   claim if result {
     every day: AnyDay {
-      exact_number(self, day.number) == exact_number(other, day.number)
-        and exact_day(self, day.number) == exact_day(other, day.number)
-        and exact_lists(self, day.number) == exact_lists(other, day.number)
+      exact_number(one, day.number) == exact_number(other, day.number)
+        and exact_day(one, day.number) == exact_day(other, day.number)
+        and exact_lists(one, day.number) == exact_lists(other, day.number)
     }
   }
 
-  prove if @contents.week == other.contents.week and @contents.holidays == other.contents.holidays {
-    @contents.resumes == other.contents.resumes
+  prove if one.contents.week == other.contents.week
+      and one.contents.holidays == other.contents.holidays {
+    one.contents.resumes == other.contents.resumes
   }
 
-  @contents.week == other.contents.week and @contents.holidays == other.contents.holidays
+  one.contents.week == other.contents.week and one.contents.holidays == other.contents.holidays
 }
 
 // Whether the date is neither on the weekend nor a holiday.

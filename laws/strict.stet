@@ -52,16 +52,49 @@ pub proof fn a_strict_chain_is_its_parts_in_turn(first: Rule, second: Rule, star
   strict.stays_listed_in_turn(first.steps(), second.steps(), time.epoch_day(start))
 }
 
-// A rule may have several calendars, and each step's may gain or lose any days outside its listed
-// years.
+// Whether the other steps are these, but for what their calendars have outside these listed years.
+spec fn match_where_listed(steps: [Step], others: [Step]) -> Bool {
+  steps.size == others.size and every at in 0..steps.size { matches(steps[at], others[at]) }
+}
+
+spec fn matches(step: Step, other: Step) -> Bool {
+  workdays = calendar_of(step) else return other == step
+  calendar_of(other) is some(extended)
+    and other == on_calendar(step, extended)
+    and agree_where_listed(workdays, extended)
+}
+
+// The same step on another calendar.
+spec fn on_calendar(step: Step, workdays: WorkingCalendar) -> Step {
+  match step {
+    :working_days(count, _) => :working_days(count, workdays)
+    :following(_) => :following(workdays)
+    :preceding(_) => :preceding(workdays)
+    :modified_following(_) => :modified_following(workdays)
+    :months_end_to_end(count, _) => :months_end_to_end(count, workdays)
+    else => step
+  }
+}
+
+// Whether the other calendar has the same working days in this one's listed years.
+spec fn agree_where_listed(workdays: WorkingCalendar, other: WorkingCalendar) -> Bool {
+  every day: meaning.AnyDay {
+    if exact_lists(workdays, day.number) {
+      exact_is_working(workdays, day.number) == exact_is_working(other, day.number)
+    }
+  }
+}
+
+// A strict date is the usual date, even after each step's calendar has gained or lost any days
+// outside its listed years.
 pub proof fn a_strict_date_stays_right(rule: Rule, extended: Rule, start: Date) {
-  require strict.match_where_listed(rule.steps(), extended.steps())
+  require match_where_listed(rule.steps(), extended.steps())
 
   claim if rule.apply_strictly(start) is some(end) {
     rule.apply(start) == end and extended.apply(start) == end
   }
 
-  strict.unlisted_years_change_nothing(rule.steps(), extended.steps(), time.epoch_day(start))
+  unlisted_years_change_nothing(rule.steps(), extended.steps(), time.epoch_day(start))
 }
 
 // So the law above covers any holidays that are added before or after the listed years.
@@ -77,7 +110,7 @@ pub proof fn added_holidays_leave_the_listed_years_alone(
 
   claim if WorkingCalendar.of(name, weekend, holidays) is some(workdays) {
     WorkingCalendar.of(name, weekend, all) is some(extended)
-      and working.agree_where_listed(workdays, extended)
+      and agree_where_listed(workdays, extended)
   }
 
   if WorkingCalendar.of(name, weekend, holidays) is some(workdays)
@@ -86,9 +119,8 @@ pub proof fn added_holidays_leave_the_listed_years_alone(
     if added.size > 0 {
       prove not is_listed_year(weekend, holidays, added[0].year)
       prove every day: meaning.AnyDay {
-        if working.exact_lists(workdays, day.number) {
-          working.exact_is_working(workdays, day.number)
-            == working.exact_is_working(extended, day.number)
+        if exact_lists(workdays, day.number) {
+          exact_is_working(workdays, day.number) == exact_is_working(extended, day.number)
         }
       } by {
         date = time.date_of_epoch_day(day.number)

@@ -147,7 +147,7 @@ proof fn counts_add(
   later: WorkingCalendar,
 ) {
   require total == first + second and first.sign() == second.sign()
-  require workdays.has_same_days(later)
+  require has_same_days(workdays, later)
 
   spec one = [Step.working_days(total, workdays)]
   spec two = [Step.working_days(first, workdays), Step.working_days(second, later)]
@@ -183,7 +183,7 @@ proof fn counts_add(
 proof fn working_day_is_kept(first: Step, last: Step) {
   require calendar_of(first) is some(one)
     and calendar_of(last) is some(other)
-    and one.has_same_days(other)
+    and has_same_days(one, other)
   require last is :working_days(0, _) | :following(_) | :preceding(_) | :modified_following(_)
 
   claim agree([first], [first, last]) and are_refused_alike([first], [first, last])

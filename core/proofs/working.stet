@@ -176,67 +176,6 @@ pub proof fn an_unlisted_month_is_not_skipped(workdays: WorkingCalendar, month: 
   }
 }
 
-pub spec fn differ_only_in_name(workdays: WorkingCalendar, other: WorkingCalendar) -> Bool {
-  workdays.has_same_days(other)
-}
-
-// Whether the other calendar has the same working days in this one's listed years.
-pub spec fn agree_where_listed(workdays: WorkingCalendar, other: WorkingCalendar) -> Bool {
-  every day: AnyDay {
-    if exact_lists(workdays, day.number) {
-      exact_is_working(workdays, day.number) == exact_is_working(other, day.number)
-    }
-  }
-}
-
-pub proof fn listed_days_count_alike(
-  workdays: WorkingCalendar,
-  other: WorkingCalendar,
-  from: Int,
-  to: Int,
-) {
-  require agree_where_listed(workdays, other)
-
-  claim if exact_lists(workdays, from) and exact_lists(workdays, to) {
-    exact_number(workdays, to) - exact_number(workdays, from)
-      == exact_number(other, to) - exact_number(other, from)
-  }
-
-  decreases (to - from).abs()
-
-  if from != to {
-    spec nearer = if from < to { to - 1 } else { to + 1 }
-    listed_days_count_alike(workdays, other, from, nearer)
-    listed_years_have_no_gaps(workdays, from, nearer, to)
-    each_working_day_counts(workdays, min(nearer, to))
-  }
-}
-
-// A move that starts and lands in listed years lands on the same day of the other calendar.
-pub proof fn listed_moves_are_alike(
-  workdays: WorkingCalendar,
-  other: WorkingCalendar,
-  day: Int,
-  count: Int,
-) {
-  require agree_where_listed(workdays, other) and exact_lists(workdays, day)
-
-  spec counted = exact_counted(workdays, day, count)
-  spec preceding = exact_preceding(workdays, day)
-
-  claim if exact_lists(workdays, counted) { exact_counted(other, day, count) == counted }
-  claim if exact_lists(workdays, preceding) { exact_preceding(other, day) == preceding }
-
-  each_working_day_counts(workdays, day)
-  each_working_day_counts(other, day)
-  spec ahead = if count > 0 { count - 1 + Int(exact_is_working(workdays, day)) } else { count }
-  listed_days_count_alike(workdays, other, day, counted)
-  a_number_has_one_day(other, exact_number(other, day) + ahead, counted)
-
-  listed_days_count_alike(workdays, other, day, preceding)
-  a_number_has_one_day(other, exact_number(other, day + 1) - 1, preceding)  // Likewise.
-}
-
 pub proof fn moves_repeat(workdays: WorkingCalendar, count: Int, day: Int, weeks: Int) {
   require not workdays.has_holidays()
 
