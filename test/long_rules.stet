@@ -1,18 +1,8 @@
 // Runs each call on a very long rule. A call that took quadratic time wouldn't finish.
-import daterules { Rule, Step, WorkingCalendar }
+import daterules { Rule }
 import time { Date }
-
-data Wrong { what: Text }
-
-fn verify(what: Str, holds: Bool) {
-  if not holds { fail Wrong { what } }
-}
-
-fn repeated(steps: [Step], times: Size) -> Rule {
-  var all = List<Step>()
-  for _ in 0..times { all.extend(steps) }
-  Rule(all)
-}
+import ./support/build { new_calendar, repeated, usual_weekend }
+import ./support/verify { verify }
 
 fn main() {
   start = Date { year: 2027, month: 1, day: 31 }
@@ -24,7 +14,7 @@ fn main() {
   verify("simplified", million.simplified().steps() == [:end_of(:month)])
 
   // Friday the 29th is the month's last working day, so every step goes to another such day.
-  plain = WorkingCalendar.of("Plain", [:saturday, :sunday], []) else panic("Monday is open")
+  plain = new_calendar("Plain", usual_weekend, [])
   friday = start.with_day(29)
   ends =
     repeated([:months_end_to_end(119_999, plain), :months_end_to_end(-119_999, plain)], 500_000)

@@ -1,30 +1,19 @@
-// Times the calls that try every date, with 1,000 holidays and the largest counts, and runs the
-// others on a very long rule with the same calendar.
+// Times the calls that try every date, with 1,000 holidays and counts both large and small, and
+// runs the others on a very long rule with the same calendar.
 import daterules { DayOffset, MonthOffset, Rule, Step, Weekday, WorkingCalendar }
 import random
-import tasks
 import time { Date }
-import unix
-
-data Wrong { what: Text }
+import ./support/build { new_calendar, usual_weekend }
+import ./support/verify { verify, verify_in_time, verify_ratio }
 
 // Comparing takes about 25 of these, and it missed its limit at 50. See `verify_with_room`.
 const most_calls = 42
 
-fn verify(what: Str, holds: Bool) {
-  if not holds { fail Wrong { what } }
-}
-
-// This goes by CPU time, since other scripts run beside this one.
-fn verify_in_time(what: Str, holds: concurrent fn() -> Bool, limit: Duration = 10s) {
-  verify(what, tasks.isolated(limits: tasks.Limits { cpu: :total(limit) }, holds))
-}
-
 // The holidays are Mondays, about ten years apart.
-fn calendar(name: Str, weekend: [Weekday]) -> WorkingCalendar {
+fn with_holidays(name: Str, weekend: [Weekday]) -> WorkingCalendar {
   first = Date { year: 0, month: 1, day: 3 }
   holidays = List.filled_by(1000, at => first.plus_days(at * 3654) else panic("that's a date"))
-  WorkingCalendar.of(name, weekend, holidays) else panic("Monday is open")
+  new_calendar(name, weekend, holidays)
 }
 
 // Whatever the count, this ends on the last working day on or before its start.
@@ -36,43 +25,25 @@ fn there_and_back(count: DayOffset, workdays: WorkingCalendar) -> Rule {
   ])
 }
 
-// These steps are slower, since each has to find a month.
+// Unlike a count, these steps have to find a month.
 fn by_months(workdays: WorkingCalendar) -> Rule {
   Rule([:modified_following(workdays), :months(1), :modified_following(workdays)])
 }
 
-// These are the slowest, since each also has to find the month's last working day.
-fn end_to_end(workdays: WorkingCalendar) -> Rule {
-  Rule([
-    :months_end_to_end(119_999, workdays),
-    :months_end_to_end(-119_999, workdays),
-    :months_end_to_end(1, workdays),
-  ])
-}
-
-// In nanoseconds.
-fn cpu_time(what: Str, holds: fn() -> Bool) -> Int {
-  before = unix.Process.read_clock(:thread)
-  verify(what, holds())
-  unix.Process.read_clock(:thread) - before
-}
-
-// A comparison that keeps to 10 seconds here may not on a busy machine, so this also measures it in
-// calls of `is_working_day` for each date. The machine's speed may change, so it gets three tries.
-fn verify_with_room(what: Str, workdays: WorkingCalendar, dates: [Date], holds: fn() -> Bool) {
-  for _ in 0..3 {
-    unit = cpu_time(what, () => dates.count(date => workdays.is_working_day(date)) > 0)
-    taken = cpu_time(what, holds)
-    verify(what, taken <= 10_000_000_000)
-    Console.print("{what}: {taken / 1_000_000} ms, or {taken / unit} calls for each date")
-    if taken <= most_calls * unit { return }
-  }
-
-  fail Wrong { what }
-}
-
-fn on_weekdays(name: Str, holidays: [Date]) -> WorkingCalendar {
-  WorkingCalendar.of(name, [:saturday, :sunday], holidays) else panic("Monday is open")
+// A comparison that keeps to its time here may not on a busy machine, so this also measures it in
+// calls of `is_working_day` for each date.
+fn verify_with_room(
+  what: Str,
+  workdays: WorkingCalendar,
+  dates: [Date],
+  holds: concurrent fn() -> Bool,
+) {
+  verify_ratio(
+    what,
+    most_calls,
+    baseline: () => dates.count(date => workdays.is_working_day(date)) > 0,
+    measured: holds,
+  )
 }
 
 // Picks 1,000 different weekdays.
@@ -82,6 +53,7 @@ fn scattered_over(dates: [Date]) -> List<Date> {
   copy weekdays[..1000]
 }
 
+// This is the slowest kind of step, since it also has to find the month's last working day.
 fn roll_over(counts: [MonthOffset], workdays: WorkingCalendar) -> Rule {
   Rule(counts.map(count => Step.months_end_to_end(count, workdays)))
 }
@@ -89,29 +61,27 @@ fn roll_over(counts: [MonthOffset], workdays: WorkingCalendar) -> Rule {
 fn compare_among_scattered_holidays() {
   dates = Date { year: 0, month: 1, day: 1 }.through(Date { year: 9999, month: 12, day: 31 })
   holidays = scattered_over(dates)
-  ours = on_weekdays("Ours", holidays)
+  ours = new_calendar("Ours", usual_weekend, holidays)
   rule = roll_over([1, 3, -6], ours)
-  renamed = on_weekdays("Renamed", holidays)
+  renamed = new_calendar("Renamed", usual_weekend, holidays)
   verify_with_room("renamed", ours, dates, () => rule.is_same_as(roll_over([1, 3, -6], renamed)))
 
   // The year 1999 is the last to be tried, and no later start reaches back as far as this.
-  theirs = on_weekdays("Theirs", holidays + [Date { year: 1999, month: 10, day: 15 }])
+  theirs =
+    new_calendar("Theirs", usual_weekend, holidays + [Date { year: 1999, month: 10, day: 15 }])
   verify_with_room("one holiday apart", ours, dates, () => {
     rule.find_difference(roll_over([1, 3, -6], theirs))?.year == 1999
   })
 
-  // The same goes for any counts and weekend. Small counts stay among the holidays, which is
-  // slowest.
+  // The same goes for any counts and weekend. These are small, so that each step stays among the
+  // holidays and has to search them. `main` tries the largest.
   var rng = random.new(1999)
   for days_off in [0, 2, 4] {
     var weekdays = copy Weekday.all
     rng.shuffle(edit weekdays)
     counts = List.filled_by(3, _ => MonthOffset(rng.below(241) - 120))
-    (one, other) = (
-      WorkingCalendar.of("One", weekdays[..days_off], holidays) else panic("three days are open"),
-      WorkingCalendar.of("Other", weekdays[..days_off], holidays) else panic("three days are open"),
-    )
-
+    one = new_calendar("One", weekdays[..days_off], holidays)
+    other = new_calendar("Other", weekdays[..days_off], holidays)
     verify_with_room("{counts} with {days_off} days off", ours, dates, () => {
       roll_over(counts, one).is_same_as(roll_over(counts, other))
     })
@@ -121,8 +91,8 @@ fn compare_among_scattered_holidays() {
 fn main() {
   compare_among_scattered_holidays()
 
-  usual = calendar("Usual", [:saturday, :sunday])
-  mondays = calendar("Mondays", Weekday.all[1..])
+  usual = with_holidays("Usual", usual_weekend)
+  mondays = with_holidays("Mondays", Weekday.all[1..])
 
   for (workdays, longest_gap) in [(usual, 3), (mondays, 13)] {
     far = there_and_back(3_652_424, workdays)
@@ -131,9 +101,13 @@ fn main() {
   }
 
   // The names differ, so the rules aren't seen to be the same by their spelling.
-  renamed = calendar("Renamed", Weekday.all[1..])
+  renamed = with_holidays("Renamed", Weekday.all[1..])
   verify_in_time("months", () => by_months(mondays).is_same_as(by_months(renamed)))
-  verify_in_time("end to end", () => end_to_end(mondays).is_same_as(end_to_end(renamed)))
+
+  largest: List<MonthOffset> = [119_999, -119_999, 1]
+  verify_in_time("end to end", () => {
+    roll_over(largest, mondays).is_same_as(roll_over(largest, renamed))
+  })
 
   friday = Date { year: 2027, month: 1, day: 8 }
   loan = Rule(List.filled(360, Step.months_end_to_end(1, usual)))

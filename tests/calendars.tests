@@ -1,6 +1,7 @@
 import daterules { Rule, Step, Weekday, WorkingCalendar }
 import time { Date }
-import ./helpers { calendar_of, closed_on, date, london }
+import ../test/support/build { new_calendar }
+import ./helpers { closed_on, date, london }
 
 fn works_in_london(day: Str) -> Bool { london().is_working_day(date(day)) }
 
@@ -31,7 +32,7 @@ test "only a weekend of all seven days is refused" {
 }
 
 test "order, repeats and holidays on the weekend make no difference" {
-  jumbled = calendar_of(
+  jumbled = new_calendar(
     "Ours",
     [:sunday, :saturday, :sunday],
     ["2027-05-03", "2027-01-09", "2027-01-01", "2027-05-03"].map(text => date(text)),

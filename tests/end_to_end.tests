@@ -1,6 +1,7 @@
 import daterules { Delay, Delays, MonthOffset, Rule, Step }
 import time
-import ./helpers { calendar_of, closed_on, date, london, plain }
+import ../test/support/build { new_calendar }
+import ./helpers { closed_on, date, london, plain }
 
 fn months(count: MonthOffset) -> Step { :months_end_to_end(count, london()) }
 
@@ -41,7 +42,7 @@ test "end of month needs preceding before it goes end to end" {
 
 test "a month with no working day has no last one" {
   august = date("2027-08-01").through(date("2027-08-31"))
-  closed = calendar_of("Closed", [:saturday, :sunday], august)
+  closed = new_calendar("Closed", [:saturday, :sunday], august)
   expect moved("2027-06-30", [:months_end_to_end(2, closed)]) == "2027-07-30"
   expect moved("2027-08-31", [:months_end_to_end(-2, closed)]) == "2027-06-30"
   expect moved("2027-08-02", [:months_end_to_end(1, closed)]) == "2027-09-02"
@@ -111,7 +112,7 @@ test "its holidays count for delays and comparing, in any year" {
 
   // All of this February is closed, so the end of March goes back to the end of January.
   february = date("1815-02-01").through(date("1815-02-28"))
-  expect Rule([:months_end_to_end(-1, calendar_of("Early", [], february))]).delays() == Delays {
+  expect Rule([:months_end_to_end(-1, new_calendar("Early", [], february))]).delays() == Delays {
     shortest: Delay { days: -59, start: date("1815-03-31") },
     longest: Delay { days: -28, start: date("2001-02-28") },
   }

@@ -1,25 +1,22 @@
 import daterules { Period, Rule, Step, Weekday, WorkingCalendar }
 import time { Date }
+import ../test/support/build { new_calendar }
 
 pub fn date(text: Str) -> Date { Date.parse(text) else panic("{text} isn't a date") }
 
-pub fn calendar_of(name: Str, weekend: [Weekday], holidays: [Date]) -> WorkingCalendar {
-  WorkingCalendar.of(name, weekend, holidays) else panic("{name} has no working days")
-}
-
 // A calendar with a weekend of Saturday and Sunday.
 pub fn closed_on(name: Str, holidays: [Str]) -> WorkingCalendar {
-  calendar_of(name, [:saturday, :sunday], holidays.map(text => date(text)))
+  new_calendar(name, [:saturday, :sunday], holidays.map(text => date(text)))
 }
 
 pub fn plain() -> WorkingCalendar { closed_on("Plain", []) }
 
-pub fn cairo() -> WorkingCalendar { calendar_of("Cairo", [:friday, :saturday], []) }
+pub fn cairo() -> WorkingCalendar { new_calendar("Cairo", [:friday, :saturday], []) }
 
 pub fn london() -> WorkingCalendar { london_with([]) }
 
 pub fn london_with(added: [Str]) -> WorkingCalendar {
-  calendar_of("London", [:saturday, :sunday], added.map(text => date(text)) + london_holidays())
+  new_calendar("London", [:saturday, :sunday], added.map(text => date(text)) + london_holidays())
 }
 
 pub fn london_holidays() -> List<Date> {
@@ -109,7 +106,7 @@ fn Trial.is_listed(self, closures: Closures, year: Int) -> Bool {
 
 fn Trial.calendar(self, closures: Closures, added: [Run]) -> WorkingCalendar {
   outside = @holidays(added).filter(day => not @is_listed(closures, day.year))
-  calendar_of("Trial", closures.days_off(), @holidays(closures.runs) + outside)
+  new_calendar("Trial", closures.days_off(), @holidays(closures.runs) + outside)
 }
 
 fn Closures.days_off(self) -> List<Weekday> { @weekend.filter(day => day != @works_on) }

@@ -1,7 +1,8 @@
 // Delays and comparing, for rules with working days. With holidays, each call tries every date.
 
 import daterules { Delay, Delays, Rule, Step }
-import ./helpers { calendar_of, closed_on, date, london, plain }
+import ../test/support/build { new_calendar }
+import ./helpers { closed_on, date, london, plain }
 
 fn delays(steps: List<Step>) -> Text {
   Delays { shortest, longest } = Rule(steps).delays() else return "none"
@@ -31,7 +32,7 @@ test "with holidays, only the dates that have a result count" {
   expect delays([:working_days(3_652_424, london())]) == "none"
 
   // The example is the first that has a result, and isn't moved by whole cycles.
-  always = calendar_of("Always", [], [date("0000-01-01")])
+  always = new_calendar("Always", [], [date("0000-01-01")])
   expect delays([:following(always), :days(-1_000_000)])
     == "-1000000 from 2737-11-28, -1000000 from 2737-11-28"
   expect delays([:following(always), :days(3_000_000)])
@@ -49,7 +50,8 @@ test "one holiday in any year makes a difference" {
 test "a difference is found on the dates where the search starts, turns and ends" {
   set_time_limit(120s)
   holiday = date(each("2000-01-01", "9999-12-31", "0000-01-01", "1999-12-31"))
-  expect Rule([]).find_difference(Rule([:following(calendar_of("Once", [], [holiday]))])) == holiday
+  expect Rule([]).find_difference(Rule([:following(new_calendar("Once", [], [holiday]))]))
+    == holiday
 }
 
 test "a difference comes with its first date from the year 2000 on, or else its earliest" {
@@ -88,8 +90,8 @@ test "rules with holidays can be the same, and differ where a chain leaves the c
 
   // Every Monday of the years 0 to 9999 is a holiday in one calendar, and the weekend in the other.
   mondays = date("0000-01-01").through(date("9999-12-31")).filter(day => day.weekday() == 1)
-  listed = Rule([:following(calendar_of("Listed", [], mondays))])
-  weekly = Rule([:following(calendar_of("Weekly", [:monday], []))])
+  listed = Rule([:following(new_calendar("Listed", [], mondays))])
+  weekly = Rule([:following(new_calendar("Weekly", [:monday], []))])
   expect listed.is_same_as(weekly)
 
   (away, back) = (Rule([:days(7)]), Rule([:days(-7)]))

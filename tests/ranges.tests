@@ -2,7 +2,8 @@
 
 import daterules { Delay, Delays, Rule, Step, WorkingCalendar }
 import time { Date }
-import ./helpers { SmallSteps, Trial, calendar_of, date, london, rule_of }
+import ../test/support/build { new_calendar }
+import ./helpers { SmallSteps, Trial, date, london, rule_of }
 import ./model
 
 fn delays(steps: List<Step>, first: Str, last: Str) -> Text {
@@ -19,7 +20,7 @@ fn difference(left: List<Step>, right: List<Step>, first: Str, last: Str) -> Tex
 // Every January 1 from 2000 to 2100 is a holiday.
 fn new_years() -> WorkingCalendar {
   holidays = List.filled_by(101, at => Date { year: 2000 + at, month: 1, day: 1 })
-  calendar_of("New Years", [:saturday, :sunday], holidays)
+  new_calendar("New Years", [:saturday, :sunday], holidays)
 }
 
 test "starts after the holiday list has ended can be left out" {

@@ -1,6 +1,7 @@
 import daterules { DayOffset, Rule, Step, Weekday }
 import time { Date }
-import ./helpers { Trial, cairo, calendar_of, closed_on, date, london, london_holidays, plain }
+import ../test/support/build { new_calendar }
+import ./helpers { Trial, cairo, closed_on, date, london, london_holidays, plain }
 import ./model
 
 fn moved(start: Str, steps: List<Step>) -> Text {
@@ -33,12 +34,12 @@ test "a day that's open in two places takes one calendar, and not a step on each
   // London is closed on this Sunday.
   expect moved("2027-01-08", [:following(london()), :following(cairo())]) == "2027-01-10"
 
-  both = calendar_of("Both", [:friday, :saturday, :sunday], london_holidays())
+  both = new_calendar("Both", [:friday, :saturday, :sunday], london_holidays())
   expect moved("2027-01-08", [:following(both)]) == "2027-01-11"
 }
 
 test "modified following doesn't take the same month of another year" {
-  closed = calendar_of("Closed", [], date("2027-05-10").through(date("2028-05-09")))
+  closed = new_calendar("Closed", [], date("2027-05-10").through(date("2028-05-09")))
   expect moved("2027-05-20", [:following(closed)]) == "2028-05-10"
   expect moved("2027-05-20", [:modified_following(closed)]) == "2027-05-09"
   expect moved("2027-09-20", [:modified_following(closed)]) == "2027-05-09"
@@ -56,7 +57,7 @@ test "off the calendar the weekend goes on, with no holidays" {
 }
 
 test "the largest counts are right with one working day a week" {
-  mondays = calendar_of("Mondays", Weekday.all[1..], [date("2027-03-29"), date("0000-01-03")])
+  mondays = new_calendar("Mondays", Weekday.all[1..], [date("2027-03-29"), date("0000-01-03")])
   sign = each(1, -1)
   back = List.filled(7, Step.days(-sign * 3_652_424))
   rule = Rule([:working_days(sign * 3_652_424, mondays)]).then(Rule(back))
@@ -84,7 +85,7 @@ test "running backward finds the closed days that lead to a working one" {
 }
 
 test "with no weekend and no holidays, working days are days" (count: DayOffset, start: Date) {
-  expect Rule([:working_days(count, calendar_of("Always", [], []))]).apply(start)
+  expect Rule([:working_days(count, new_calendar("Always", [], []))]).apply(start)
     == start.plus_days(count)
 }
 
