@@ -1,6 +1,7 @@
 import daterules { DayOffset, MonthOffset, Rule, Step }
 import time { Date }
-import ./helpers { SmallSteps, date, rule_of }
+import ./generated { SmallSteps, rule_of }
+import ./helpers { date }
 import ./model
 
 fn moved(start: Str, step: Step) -> Text {

@@ -1,7 +1,9 @@
 import daterules { Rule, Step }
 import time { Date }
-import ./helpers { SmallSteps, date, london, rule_of }
+import ./generated { SmallSteps, rule_of }
+import ./helpers { date }
 import ./model
+import ./named_calendars { london }
 
 test "several dates can lead to one target" {
   expect Rule([:months(1)]).starts_for(date("2027-02-28"))

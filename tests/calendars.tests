@@ -1,7 +1,8 @@
 import daterules { Rule, Step, Weekday, WorkingCalendar }
 import time { Date }
 import ../test/support/build { new_calendar }
-import ./helpers { closed_on, date, london }
+import ./helpers { date }
+import ./named_calendars { closed_on, london }
 
 fn works_in_london(day: Str) -> Bool { london().is_working_day(date(day)) }
 

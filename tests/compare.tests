@@ -1,6 +1,7 @@
 import daterules { Rule }
 import time { Date }
-import ./helpers { FewSteps, SmallSteps, date, rule_of }
+import ./generated { FewSteps, SmallSteps, rule_of }
+import ./helpers { date }
 import ./model
 
 test "rules are equal if they give the same dates, however they're written" {

@@ -1,6 +1,7 @@
 import daterules { DayOffset, Delay, Rule, Step }
 import time { Date }
-import ./helpers { SmallSteps, date, rule_of }
+import ./generated { SmallSteps, rule_of }
+import ./helpers { date }
 import ./model
 
 fn delay_range(steps: List<Step>) -> (Int, Int)? {

@@ -1,7 +1,8 @@
 import daterules { Delay, Delays, MonthOffset, Rule, Step }
 import time
 import ../test/support/build { new_calendar }
-import ./helpers { closed_on, date, london, plain }
+import ./helpers { date }
+import ./named_calendars { closed_on, london, plain }
 
 fn months(count: MonthOffset) -> Step { :months_end_to_end(count, london()) }
 

@@ -1,8 +1,9 @@
 // Delays and comparing, for rules with working days. With holidays, each call tries every date.
 
-import daterules { Delay, Delays, Rule, Step }
+import daterules { Delays, Rule, Step }
 import ../test/support/build { new_calendar }
-import ./helpers { closed_on, date, london, plain }
+import ./helpers { date }
+import ./named_calendars { closed_on, london, plain }
 
 fn delays(steps: List<Step>) -> Text {
   Delays { shortest, longest } = Rule(steps).delays() else return "none"

@@ -1,10 +1,11 @@
 // Delays and comparing, for the starts from a first date to a last.
 
-import daterules { Delay, Delays, Rule, Step, WorkingCalendar }
-import time { Date }
-import ../test/support/build { new_calendar }
-import ./helpers { SmallSteps, Trial, date, london, rule_of }
+import daterules { Delay, Delays, Rule, Step }
+import time
+import ./generated { SmallSteps, Trial, rule_of }
+import ./helpers { date }
 import ./model
+import ./named_calendars { london, new_years }
 
 fn delays(steps: List<Step>, first: Str, last: Str) -> Text {
   found = Rule(steps).delays_between(date(first), date(last))
@@ -15,12 +16,6 @@ fn delays(steps: List<Step>, first: Str, last: Str) -> Text {
 fn difference(left: List<Step>, right: List<Step>, first: Str, last: Str) -> Text {
   found = Rule(left).find_difference_between(Rule(right), date(first), date(last))
   if found is some(start) { "{start}" } else { "none" }
-}
-
-// Every January 1 from 2000 to 2100 is a holiday.
-fn new_years() -> WorkingCalendar {
-  holidays = List.filled_by(101, at => Date { year: 2000 + at, month: 1, day: 1 })
-  new_calendar("New Years", [:saturday, :sunday], holidays)
 }
 
 test "starts after the holiday list has ended can be left out" {

@@ -1,7 +1,9 @@
 import daterules { Period, Rule, Step }
 import time { Date }
-import ./helpers { SmallSteps, Trial, cairo, closed_on, date, london, plain, rule_of }
+import ./generated { SmallSteps, Trial, rule_of }
+import ./helpers { date }
 import ./model
+import ./named_calendars { cairo, closed_on, london, plain }
 
 fn simplified(steps: List<Step>) -> List<Step> { copy Rule(steps).simplified().steps() }
 

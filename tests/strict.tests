@@ -1,6 +1,8 @@
 import daterules { Rule, Step }
-import ./helpers { Run, Trial, closed_on, date, london, london_with, plain }
+import ./generated { Run, Trial }
+import ./helpers { date }
 import ./model
+import ./named_calendars { closed_on, london, london_with, plain }
 
 fn strictly(start: Str, steps: List<Step>) -> Text {
   if Rule(steps).apply_strictly(date(start)) is some(end) { "{end}" } else { "none" }

@@ -1,5 +1,5 @@
 import daterules { Rule, Step, Weekday }
-import ./helpers { closed_on }
+import ./named_calendars { closed_on }
 
 fn shown(steps: List<Step>) -> Text { "{Rule(steps)}" }
 

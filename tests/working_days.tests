@@ -1,8 +1,10 @@
 import daterules { DayOffset, Rule, Step, Weekday }
 import time { Date }
 import ../test/support/build { new_calendar }
-import ./helpers { Trial, cairo, closed_on, date, london, london_holidays, plain }
+import ./generated { Trial }
+import ./helpers { date }
 import ./model
+import ./named_calendars { cairo, closed_on, london, london_holidays, plain }
 
 fn moved(start: Str, steps: List<Step>) -> Text {
   if Rule(steps).apply(date(start)) is some(end) { "{end}" } else { "none" }
