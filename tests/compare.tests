@@ -3,6 +3,7 @@ import time { Date }
 import ./generated { FewSteps, SmallSteps, rule_of }
 import ./helpers { date }
 import ./model
+import ./named_calendars { closed_on, end_to_end, london, plain }
 
 test "rules are equal if they give the same dates, however they're written" {
   expect Rule([:days(1), :on_or_after(:friday)]).is_same_as(Rule([:next(:friday)]))
@@ -63,4 +64,19 @@ test "a difference shows whatever the offsets" (first: FewSteps, second: FewStep
   right = Rule(second)
   start = left.find_difference(right) else return
   expect left.apply(start) != right.apply(start)
+}
+
+test "a month end to end differs from an offset and modified following, and zero months doesn't" {
+  set_time_limit(120s)
+  expect Rule([end_to_end(1)]).find_difference(Rule([:months(1), :modified_following(london())]))
+    == date("2000-02-29")
+  expect Rule([end_to_end(0)]).is_same_as(Rule([:modified_following(london())]))
+}
+
+test "the holidays of months end to end make a difference, in any year" {
+  set_time_limit(120s)
+
+  // With Friday, January 31 closed, the end of November goes to the Thursday.
+  late = Rule([:months_end_to_end(2, closed_on("Late", ["9000-01-31"]))])
+  expect late.find_difference(Rule([:months_end_to_end(2, plain())])) == date("8999-11-29")
 }

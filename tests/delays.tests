@@ -1,5 +1,6 @@
-import daterules { DayOffset, Delay, Rule, Step }
+import daterules { DayOffset, Delay, Delays, Rule, Step }
 import time { Date }
+import ../test/support/build { new_calendar }
 import ./generated { SmallSteps, rule_of }
 import ./helpers { date }
 import ./model
@@ -55,5 +56,16 @@ test "the model finds both delays, and none outside them" (steps: SmallSteps, st
   for start in starts {
     end = model.apply(rule, start) else continue
     expect delays.shortest.days <= time.days_between(start, end) <= delays.longest.days
+  }
+}
+
+test "the holidays of months end to end count, in any year" {
+  set_time_limit(120s)
+
+  // All of this February is closed, so the end of March goes back to the end of January.
+  february = date("1815-02-01").through(date("1815-02-28"))
+  expect Rule([:months_end_to_end(-1, new_calendar("Early", [], february))]).delays() == Delays {
+    shortest: Delay { days: -59, start: date("1815-03-31") },
+    longest: Delay { days: -28, start: date("2001-02-28") },
   }
 }

@@ -1,6 +1,6 @@
 // The calendars that the tests give their examples on.
 
-import daterules { WorkingCalendar }
+import daterules { MonthOffset, Step, WorkingCalendar }
 import time { Date }
 import ../test/support/build { new_calendar, usual_weekend }
 import ./helpers { date }
@@ -31,3 +31,6 @@ pub fn new_years() -> WorkingCalendar {
   holidays = List.filled_by(101, at => Date { year: 2000 + at, month: 1, day: 1 })
   new_calendar("New Years", usual_weekend, holidays)
 }
+
+// This many months end to end in London.
+pub fn end_to_end(count: MonthOffset) -> Step { :months_end_to_end(count, london()) }

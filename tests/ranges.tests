@@ -5,7 +5,7 @@ import time
 import ./generated { SmallSteps, Trial, rule_of }
 import ./helpers { date }
 import ./model
-import ./named_calendars { london, new_years }
+import ./named_calendars { end_to_end, london, new_years }
 
 fn delays(steps: List<Step>, first: Str, last: Str) -> Text {
   found = Rule(steps).delays_between(date(first), date(last))
@@ -49,10 +49,9 @@ test "a range of every date shows the earliest starts, where no range shows thos
 }
 
 test "a month end to end differs from an offset and modified following only in some months" {
-  end_to_end: List<Step> = [:months_end_to_end(1, london())]
   offset: List<Step> = [:months(1), :modified_following(london())]
-  expect difference(end_to_end, offset, "2027-03-01", "2027-04-29") == "none"
-  expect difference(end_to_end, offset, "2027-03-01", "2027-11-30") == "2027-05-28"
+  expect difference([end_to_end(1)], offset, "2027-03-01", "2027-04-29") == "none"
+  expect difference([end_to_end(1)], offset, "2027-03-01", "2027-11-30") == "2027-05-28"
 }
 
 test delays {

@@ -3,7 +3,7 @@ import time { Date }
 import ./generated { SmallSteps, Trial, rule_of }
 import ./helpers { date }
 import ./model
-import ./named_calendars { cairo, closed_on, london, plain }
+import ./named_calendars { cairo, closed_on, end_to_end, london, plain }
 
 fn simplified(steps: List<Step>) -> List<Step> { copy Rule(steps).simplified().steps() }
 
@@ -136,4 +136,11 @@ test "the model gives the same dates among holidays after simplifying" (trial: T
   shorter = rule.simplified()
   expect trial.starts().all(start => model.apply(shorter, start) == model.apply(rule, start))
   expect shorter.simplified().steps() == shorter.steps()
+}
+
+test "simplifying keeps months end to end apart, and drops the move after one" {
+  expect Rule([end_to_end(1), end_to_end(1)]).simplified().apply(date("2027-01-28"))
+    == date("2027-03-31")
+  expect "{Rule([end_to_end(3), :modified_following(london())]).simplified()}"
+    == "3 months later, end to end (London)"
 }

@@ -1,11 +1,11 @@
 import daterules { Rule, Step }
 import ./generated { Run, Trial }
-import ./helpers { date }
+import ./helpers { date, date_or_none }
 import ./model
 import ./named_calendars { closed_on, london, london_with, plain }
 
 fn strictly(start: Str, steps: List<Step>) -> Text {
-  if Rule(steps).apply_strictly(date(start)) is some(end) { "{end}" } else { "none" }
+  date_or_none(Rule(steps).apply_strictly(date(start)))
 }
 
 test "Good Friday of a year that isn't listed is refused, and not taken for a working day" {
