@@ -41,7 +41,7 @@ test strictly {
 }
 
 test "rules that are the same may be refused on different dates" {
-  // holidays.tests shows that they're the same.
+  // compare.tests shows that they're the same.
   expect strictly("2027-12-31", [:working_days(1, london()), :working_days(-1, london())]) == "none"
   expect strictly("2027-12-31", [:preceding(london())]) == "2027-12-31"
 }
