@@ -9,11 +9,20 @@ fn due_date(terms: Rule, invoiced: Date) -> Date {
 
 fn print_invoices_due(terms: Rule, due: Date) {
   invoiced = terms.starts_for(due)
-  if invoiced.first() is some(first) and invoiced.last() is some(last) {
-    Console.print("Due on {due}: the invoices of {first} to {last}")
-  } else {
-    Console.print("Due on {due}: nothing")
+  listed = if invoiced.is_empty() { "nothing" } else { "the invoices of {as_runs(invoiced)}" }
+  Console.print("Due on {due}: {listed}")
+}
+
+// Shows each run of consecutive dates, since the starts of months end to end may have gaps.
+fn as_runs(dates: [Date]) -> Text {
+  var runs = List<Text>(), first = 0
+  for at, date in dates {
+    if dates.get(at + 1) is some(next) and time.days_between(date, next) == 1 { continue }
+    runs.push(if at == first { "{date}" } else { "{dates[first]} to {date}" })
+    first = at + 1
   }
+
+  runs.join(", ")
 }
 
 fn print_comparison(ours: Rule, theirs: Rule) {

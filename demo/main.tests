@@ -1,3 +1,4 @@
+import daterules { WorkingCalendar }
 import system { FakeLog, FakeStdout }
 
 test "the demo prints its due dates, waits and comparisons" {
@@ -15,4 +16,12 @@ test "the demo prints its due dates, waits and comparisons" {
     "Proposed: start of month, then 1 month later, then 1 day earlier, then 29 days later, then next Monday",
     "  That's the same, and simplifies to: end of month, then 29 days later, then next Monday",
   ]
+}
+
+test "a date that's missing from the starts isn't shown as due" {
+  may_31 = Date { year: 2027, month: 5, day: 31 }
+  workdays = WorkingCalendar.of("Ours", [:saturday, :sunday], [may_31]) else panic("Friday is open")
+  terms = Rule([:months_end_to_end(1, workdays)])
+  expect as_runs(terms.starts_for(Date { year: 2027, month: 6, day: 30 }))
+    == "2027-05-28, 2027-05-30 to 2027-05-31"
 }
