@@ -11,7 +11,7 @@ import ./calendar { first_day, last_day }
 import ./meaning { AnyDay, exact_follow, exact_move, keeps_order }
 import ./move { moved }
 import ./step { Step }
-import ./wide { RuleDay, StepDay, farthest, longest_move, longest_step_back }
+import ./wide { RuleDay, farthest, longest_move, longest_step_back }
 
 // Lists the dates from which the steps lead to the target, earliest first.
 pub fn starts_for(steps: [Step], target: DayNumber) -> List<Date> {
@@ -106,7 +106,7 @@ inline fn flip_days_that_reach(edit edges: List<i128>, step: Step, edge: RuleDay
   // A month's last working day may go further than the closed days after it.
   working_day = workdays.preceding(first - 1)
   proof only_one_earlier_day_reaches(count, workdays, edge, first)
-  if reaches(step, working_day, edge) {
+  if moved(step, working_day) >= edge {
     flip_from(edit edges, working_day)
     flip_from(edit edges, working_day + 1)
   }
@@ -153,14 +153,14 @@ fn first_to_reach(step: Step, edge: i128) -> i128 {
   // keeps `low` within four moves of the edge, and `high` within eight.
   guess = edge - (moved(step, edge) - edge)
   var low = guess - 1, high = guess
-  while reaches(step, low, edge) {
+  while moved(step, low) >= edge {
     invariant edge - 4 * longest_move <= low < high
     decreases low - edge + 4 * longest_move
 
     low -= high - low
   }
 
-  while not reaches(step, high, edge) {
+  while moved(step, high) < edge {
     invariant low < high <= edge + 8 * longest_move
     decreases edge + 8 * longest_move - high
 
@@ -174,20 +174,10 @@ fn first_to_reach(step: Step, edge: i128) -> i128 {
     decreases high - low
 
     middle = low + (high - low) / 2
-    if reaches(step, middle, edge) { high = middle } else { low = middle }
+    if moved(step, middle) < edge { low = middle } else { high = middle }
   }
 
   high
-}
-
-// Whether the step takes the day to the edge or beyond.
-fn reaches(step: Step, day: StepDay, edge: i128) -> Bool {
-  claim never panics
-  claim terminates
-  claim result == (exact_move(step, day) >= edge)
-  claim -longest_move <= exact_move(step, day) - day <= longest_move  // So each search ends.
-
-  moved(step, day) >= edge
 }
 
 // Lists the days of a set that are on the calendar, earliest first.

@@ -4,7 +4,7 @@ import time { DayNumber }
 import ./calendar { Month }
 import ./meaning { exact_follow, exact_months_later, exact_move }
 import ./step { MonthOffset, Period, Step, Weekday, a_monday }
-import ./wide { StepDay, divided, farthest, longest_move, step_limit }
+import ./wide { MoveDays, StepDay, divided, farthest, longest_move, step_limit }
 import ./working { WorkingCalendar }
 
 // Returns the day that the steps lead to, when each starts from the result of the one before.
@@ -19,37 +19,40 @@ pub fn follow(steps: [Step], start: DayNumber) -> i128 {
     invariant day == exact_follow(steps[..at], start)
     invariant -at * longest_move <= day - start <= at * longest_move
 
-    day = moved(step, day)
+    day += days_to_move(step, day)  // A call of `moved` would take as long as a weekday move.
   }
 
   day
 }
 
-// Returns the day that one step leads to. It's inline, and has no StepDay to test, since a call or
-// a test takes nearly as long as a weekday move.
-pub inline fn moved(step: Step, day: i128) -> i128 {
-  proved require -step_limit <= day <= step_limit
+// Returns the day that one step leads to.
+pub fn moved(step: Step, day: StepDay) -> i128 { day + days_to_move(step, day) }
+
+// Returns how many days after `day` the step lands, which is negative if it's earlier.
+inline fn days_to_move(step: Step, day: i128) -> MoveDays {
+  proved require -step_limit <= day <= step_limit  // A StepDay would be tested at every step.
 
   claim never panics
   claim terminates
-  claim result == exact_move(step, day)
-  claim day - longest_move <= result <= day + longest_move
+  claim day + result == exact_move(step, day)
 
-  match step {
-    :days(count) => day + count
+  end = match step {
+    :days(count) => return count
+    :next(weekday) => return days_until(weekday, day, 1)
+    :on_or_after(weekday) => return days_until(weekday, day, 0)
+    :previous(weekday) => return days_until(weekday, day, -7)
+    :on_or_before(weekday) => return days_until(weekday, day, -6)
     :months(count) => same_day_in(Month.of(day), day, count)
-    :start_of(period) => period_start(period, day, 0)
-    :end_of(period) => period_start(period, day, period.months) - 1
-    :next(weekday) => first_from(day, 1, weekday)
-    :on_or_after(weekday) => first_from(day, 0, weekday)
-    :previous(weekday) => first_from(day, -7, weekday)
-    :on_or_before(weekday) => first_from(day, -6, weekday)
+    :start_of(period) => start_of(period, day)
+    :end_of(period) => end_of(period, day)
     :working_days(count, workdays) => workdays.counted(day, count)
     :following(workdays) => workdays.following(day)
     :preceding(workdays) => workdays.preceding(day)
     :modified_following(workdays) => modified_following(day, workdays)
     :months_end_to_end(count, workdays) => end_to_end(day, count, workdays)
   }
+
+  Int(end - day)
 }
 
 // Returns the same day of another month, or its last if it's too short. `day` is in `month`.
@@ -57,16 +60,20 @@ inline fn same_day_in(month: Month, day: StepDay, count: MonthOffset) -> i128 {
   min(month.start(count) + (day - month.start()), month.start(count + 1) - 1)
 }
 
-// Returns the first day of the period that a day is in, or of a month that's `months` later.
-fn period_start(period: Period, day: StepDay, months: MonthOffset) -> i128 {
+fn start_of(period: Period, day: StepDay) -> i128 {
   month = Month.of(day)
-  month.start(months - month.in_year() % period.months)
+  month.start(-(month.in_year() % period.months))
 }
 
-// Returns the first day that falls on this weekday, and is at least `days` after `day`.
-inline fn first_from(day: i128, days: Int, weekday: Weekday) -> i128 {
-  (_, wait) = divided(a_monday + Int(weekday) - days - day, 7)
-  day + (days + wait)
+fn end_of(period: Period, day: StepDay) -> i128 {
+  month = Month.of(day)
+  month.start(period.months - month.in_year() % period.months) - 1
+}
+
+// Returns the fewest days, from `least` up, that take the day to this weekday.
+inline fn days_until(weekday: Weekday, day: i128, least: Int) -> Int {
+  (_, wait) = divided(a_monday + Int(weekday) - least - day, 7)
+  least + wait
 }
 
 fn modified_following(day: StepDay, workdays: WorkingCalendar) -> i128 {

@@ -13,6 +13,9 @@ pub const longest_count = 15 * date_count
 // than `date_count` days, and one more `date_count` is to spare.
 pub const longest_move = longest_count + 2 * date_count
 
+// The days from where a step starts to where it lands.
+pub type MoveDays = Int where -longest_move <= it <= longest_move
+
 // Undoing a step takes at most two searches and a move, which leaves a fourth to spare.
 pub const longest_step_back = 4 * longest_move
 
@@ -46,7 +49,9 @@ pub inline fn divided(number: i128, divisor: Int) -> (i128, Int) {
 
   // Real dates fit an Int, which is much faster to divide.
   if Int.of(number) is some(narrow) {
-    return (narrow.floor_div(divisor), narrow.floor_mod(divisor))
+    // This is quicker than calling both `floor_div` and `floor_mod`.
+    (quotient, remainder) = (narrow / divisor, narrow % divisor)
+    return if remainder < 0 { (quotient - 1, remainder + divisor) } else { (quotient, remainder) }
   }
 
   divided_slowly(number, divisor)
