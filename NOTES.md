@@ -16,10 +16,6 @@ None.
 10. No call panics or runs forever, however long the rule is.
 
 ## Other rules
-- A date that has no result has no delay.
-- A holiday that falls on the weekend doesn't add to the listed years.
-- Without a range, delays and comparing take at most 10 seconds for 1,000 holidays and three steps to a rule, whatever the counts.
-- Running 8,000 steps backward to starts with 4,000 gaps takes under 10 seconds.
 - Without a range, and where no rule in the call has holidays, the date that comes with a delay or a difference is the first such date from 2000-01-01 on. If its result would be off the calendar, it's moved by as few 400-year cycles as will bring the result back. For a difference, that's the result of the rule that `find_difference` is called on, or the other's if no cycle will do.
 - Calendars with the same working days give the same rules, and are one calendar to simplifying, which keeps the earlier step's name.
 - For neighboring steps on one calendar, simplifying adds two counts that are both positive or both negative, and drops a following, preceding, modified following or zero working days that comes after any working-day step. It never adds up months end to end.

@@ -1,7 +1,55 @@
 # daterules
-A Stet package for date adjustments such as "thirty days after month end, moved to the next Monday". A rule is a value: you can chain it, simplify it, compare it with another and run it backward.
+This Stet package works out the dates that a contract's terms describe, such as "two working days later in London" or "thirty days after month end, moved to the next Monday". You write the terms as a rule, which is a list of steps. You can then apply the rule to a date, chain it, simplify it, compare it with another and run it backward.
 
 Add it to a project with `stet add DIR acme/daterules`, where DIR is this folder and `acme` is any scope that you like.
+
+## Finding a payment date
+Build a calendar from a weekend and all the holidays of a year, write a rule that uses it, and call `apply_strictly`.
+
+```stet
+import time { Date }
+import acme/daterules { Rule, WorkingCalendar }
+
+fn main() {
+  holidays = [
+    Date { year: 2027, month: 1, day: 1 },
+    Date { year: 2027, month: 3, day: 26 },
+    Date { year: 2027, month: 3, day: 29 },
+    Date { year: 2027, month: 5, day: 3 },
+    Date { year: 2027, month: 5, day: 31 },
+    Date { year: 2027, month: 8, day: 30 },
+    Date { year: 2027, month: 12, day: 27 },
+    Date { year: 2027, month: 12, day: 28 },
+  ]
+
+  london = WorkingCalendar.of("London", [:saturday, :sunday], holidays) else return
+  settlement = Rule([:working_days(2, london)])
+  Console.print("{settlement}")  // 2 working days later (London)
+
+  paid = settlement.apply_strictly(Date { year: 2027, month: 3, day: 25 }) else return
+  Console.print("{paid}")  // 2027-03-31, since Easter comes between
+
+  refused = settlement.apply_strictly(Date { year: 2028, month: 4, day: 13 }) is none
+  Console.print("{refused}")  // true, since the calendar doesn't list 2028
+
+  first = Date { year: 2027, month: 1, day: 1 }
+  last = Date { year: 2027, month: 11, day: 30 }
+  if settlement.delays_between(first, last) is some(delays) {
+    Console.print("{delays.longest.days} from {delays.longest.start}")  // 6 from 2027-03-24
+  }
+}
+```
+
+**Give a calendar every holiday of the years that you need.** It knows only the holidays that it was given, and a holiday is one date that doesn't recur. So the calendar above takes Christmas 2028 for a working day. Its *listed years* run from the year of its first holiday to the year of its last, and a calendar without holidays lists every year. Each listed year is taken to be complete, even one that has no holiday in the list.
+
+**For payments, use `apply_strictly`.** It gives no date if any working-day step, including months end to end, starts or lands outside its own calendar's listed years. Otherwise it gives what `apply` does. The other calls go past the end of your list without warning.
+
+**For a day that's open in two places, build one calendar with both weekends and both lists of holidays.** A step on each calendar isn't enough, since the second may move to a day when the first is closed. Cairo's weekend is Friday and Saturday. From Friday, January 8 of 2027, `[:following(london), :following(cairo)]` gives Sunday the 10th, when London is closed. Following on one calendar, with London's holidays and a weekend of Friday, Saturday and Sunday, gives Monday the 11th.
+
+**Put `:preceding` between `:end_of(:month)` and `:months_end_to_end`.** That step only keeps to the month's end if it starts on the last *working* day. February 2027 ends on a Sunday, so `[:end_of(:month), :months_end_to_end(1, london)]` takes February 10 to March 30. With `:preceding(london)` between the two, it gives March 31.
+
+## Asking about a rule
+A rule can also tell you which dates lead to a result, how long the wait can be, and whether another rule does the same. A *delay* is the number of days from a start to its result.
 
 ```stet
 import time { Date }
@@ -28,45 +76,6 @@ fn main() {
 
 [demo/main.stet](demo/main.stet) is a longer example. Build it with `stet build demo/main.stet -o tmp/demo`, and run `tmp/demo`.
 
-## Working days
-```stet
-import time { Date }
-import acme/daterules { Rule, WorkingCalendar }
-
-fn main() {
-  easter = [Date { year: 2027, month: 3, day: 26 }, Date { year: 2027, month: 3, day: 29 }]
-  london = WorkingCalendar.of("London", [:saturday, :sunday], easter) else return
-  Console.print("{london.is_working_day(easter[0])}")  // false
-
-  settlement = Rule([:working_days(2, london)])
-  Console.print("{settlement}")  // 2 working days later (London)
-
-  settled = settlement.apply_strictly(Date { year: 2027, month: 3, day: 25 }) else return
-  Console.print("{settled}")  // 2027-03-31
-
-  refused = settlement.apply_strictly(Date { year: 2028, month: 4, day: 13 }) is none
-  Console.print("{refused}")  // true, since the calendar doesn't list 2028
-
-  first = Date { year: 2027, month: 1, day: 1 }
-  last = Date { year: 2027, month: 11, day: 30 }
-  if settlement.delays_between(first, last) is some(delays) {
-    Console.print("{delays.longest.days} from {delays.longest.start}")  // 6 from 2027-03-24
-  }
-}
-```
-
-`WorkingCalendar.of(name, weekend, holidays)` returns none if the weekend has all seven days. Order and repeats don't matter. A working day is one that's neither on the weekend nor a holiday.
-
-A calendar's name never changes a date, or whether two rules are the same. But it's printed, and it counts for `==`: two calendars that differ only in name are unequal, and so are their steps.
-
-**A calendar knows only the holidays that it was given.** A holiday is one date, and doesn't recur. The calendar above takes Christmas 2028 for a working day. Outside the years 0 to 9999 the weekend goes on, with no holidays.
-
-**For payments, use `apply_strictly`.** A calendar's *listed years* run from the year of its first holiday to the year of its last, and one without holidays lists every year. `apply_strictly` gives no date if any working-day step, including months end to end, starts or lands outside its own calendar's listed years. Otherwise it gives what `apply` does. The other calls go past the end of your list without warning, so two rules that are called the same may be refused on different dates.
-
-**A listed year is taken to be complete,** even one that has no holiday in the list. So give a calendar all the holidays of all those years. The one above has only Easter, and would strictly take December 27, 2027 for a working day.
-
-Build a calendar once, as your program runs, and use it in as many steps as you like, since they share its holidays. It can't be a `const`.
-
 ## Steps
 | Step | Where it takes a date |
 |-|-|
@@ -80,11 +89,20 @@ Build a calendar once, as your program runs, and use it in as many steps as you 
 | `:modified_following(calendar)` | Where `:following` does if that's in the same month of the same year, and otherwise where `:preceding` does |
 | `:months_end_to_end(n, calendar)` | From its month's last working day, to the last working day on or before the end of the month n months later or earlier. From any other date, working or not, where `:months(n)` and then `:modified_following` do |
 
-A week starts at `:on_or_before(:monday)`, or whichever day yours begins on. A month's third Wednesday is `[:start_of(:month), :on_or_after(:wednesday), :days(14)]`. A month's last working day is `[:end_of(:month), :preceding(calendar)]`. Each step has its own calendar, so one rule may use several.
+A week starts at `:on_or_before(:monday)`, or whichever day yours begins on. A month's third Wednesday is `[:start_of(:month), :on_or_after(:wednesday), :days(14)]`. A month's last working day is `[:end_of(:month), :preceding(calendar)]`. Each working-day step has its own calendar, so one rule may use several.
 
 **With months end to end, a later start can have an earlier result.** If Monday, May 31 of 2027 is a holiday, one month takes Friday, May 28 to June 30, and Saturday, May 29 to June 29. So the dates that lead to one target may have gaps: for June 30, they're May 28, 30 and 31. Nor is one month twice the same as two months, since the first may happen to land on a last working day.
 
 Dates are `time.Date`s, of the years 0 to 9999, and one offset can span that whole range. `:days(n)` and `:months(n)` panic in your code if n is any larger, so check a number from outside with `DayOffset.of(n)` or `MonthOffset.of(n)`, which return none instead. A count of working days is a `DayOffset` too, and a count of months end to end is a `MonthOffset`.
+
+## Calendars
+`WorkingCalendar.of(name, weekend, holidays)` builds a calendar, or returns none if the weekend has all seven days. Order and repeats don't matter. `calendar.is_working_day(date)` is true if the date is neither on the weekend nor a holiday. Outside the years 0 to 9999 the weekend goes on, with no holidays.
+
+A holiday that falls on the weekend counts for nothing. It doesn't add to the listed years, and a calendar that has no others is one without holidays.
+
+A calendar's name never changes a date, or whether two rules are the same. But it's printed, and it counts for `==`, so two calendars that differ only in name are unequal, and so are their steps.
+
+Build a calendar once, as your program runs, and use it in as many steps as you like, since they share its holidays. It can't be a `const`.
 
 ## Calls
 | Call | What it returns |
@@ -101,18 +119,25 @@ Dates are `time.Date`s, of the years 0 to 9999, and one offset can span that who
 | `rule.delays_between(first, last)` | The delays of just the starts from `first` to `last`. It's none if none of them has a result |
 | `rule.find_difference_between(other, first, last)` | The earliest of those starts on which they differ, or none if they agree on them all |
 
-**With holidays, give a range of starts,** or a delay or a difference may come from a year that you haven't listed. Both ends count, wherever the results land, and the date shown is the earliest in the range that has the delay or the difference. If `first` is after `last`, there are no delays and no difference. Each start is tried, with or without holidays, so the time grows with the range: a year of starts takes about 10 ms for a loan of 360 steps.
+Delays and comparing go by what `apply` returns, and never by `apply_strictly`. So a start that has no result has no delay, and two rules that are called the same may be refused on different dates.
 
-Without a range, delays and comparing try the 146,097 days of the calendar's 400-year cycle, which takes from 1 ms for each weekday move to 4 ms for each month offset, or 5 ms if it's end to end, in both rules if they're compared. If a rule has holidays, they try all 3,652,425 dates instead. That takes 25 times as long, and 0.1 to 0.3 s for each working-day step with 1,000 holidays, whatever its count. The date that they show is then the first such date from 2000-01-01 on, or else the earliest. A holiday that falls on the weekend counts for nothing, here or below.
-
-Running backward takes time in line with the number of steps times the number of runs of consecutive starts, which is one more than the gaps. That counts the gaps at each step on the way back, even if they've closed by the end. Only months end to end makes gaps, and real terms have few. With none, a million steps take about a second. If the gaps grow with the steps, twice the steps take four times as long: 8,000 steps that leave 4,000 gaps take 2 s.
-
-The other calls take at most a few seconds for a million steps.
+**With holidays, give a range of starts,** or a delay or a difference may come from a year that you haven't listed. Both ends count, wherever the results land, and the date shown is the earliest in the range that has the delay or the difference. If `first` is after `last`, there are no delays and no difference. Without a range, every date counts. If either rule has holidays, the date shown is then the first such date from 2000-01-01 on, or else the earliest.
 
 Rules have no saved form for now. Neither a rule, a step nor a calendar can be encoded as `Json` or `Bytes`, so to store one, convert it from a type of your own.
 
+## How long the calls take
+These times are for a program made by `stet build`. A development build takes up to three times as long.
+
+With a range, delays and comparing try each start, so the time grows with the range. A year of starts takes about 10 ms for a loan of 360 steps.
+
+Without a range, they try the 146,097 days of the calendar's 400-year cycle. That takes from 1 ms for each weekday move to 4 ms for each month offset, or 6 ms if it's end to end, and comparing takes that for both rules. If a rule has holidays, they try all 3,652,425 dates instead. That takes 25 times as long, and 0.1 to 0.3 s for each working-day step with 1,000 holidays. With that many holidays and three steps to a rule, they take at most 10 seconds, whatever the counts.
+
+Running backward takes time in line with the number of steps times the number of runs of consecutive starts, which is one more than the gaps. That counts the gaps at each step on the way back, even if they've closed by the end. Only months end to end makes gaps, and real terms have few. With none, a million steps take about a second. If the gaps grow with the steps, twice the steps take about four times as long. So 8,000 steps that leave 4,000 gaps take about 2 seconds, and at most 10.
+
+The other calls take at most a few seconds for a million steps.
+
 ## What's proved
-These hold for every rule and every date of the years 0 to 9999, unless they give a limit. The claims are in daterules.stet and proved.stet.
+These hold for every rule and every date of the years 0 to 9999, unless they give a limit. The claims are in daterules.stet and in the files of laws/.
 
 **Steps**
 - Each step gives the date that the table says, by the `time` package's calendar and its weekdays.
@@ -143,13 +168,14 @@ These hold for every rule and every date of the years 0 to 9999, unless they giv
 The proofs take the claims of Stet's standard library as given, including the `time` package's. They don't cover running out of memory, or how long a call takes. None of them rests on a check at run time.
 
 ## What's only tested
+The tests check these things, which no proof covers:
 - How much simplifying shortens a rule, and how it spells the result.
 - That a calendar with holidays keeps its weekend outside the years 0 to 9999, and has no holidays there.
 - Which date is chosen as an example of a delay or a difference, when no range is given.
 - The words that a rule prints as, and that a name counts for `==`.
 - The limits of `DayOffset` and `MonthOffset`, and that rules have no `==`.
 - That each call finishes on a very long rule (test/long_rules.stet), and that delays and comparing take at most 10 seconds for three steps and 1,000 holidays, and under a second for the loan above (test/many_holidays.stet).
-- How the time for running backward grows with the gaps (test/many_gaps.sh). The other times above were measured by hand, in a program made by `stet build`. A development build takes two or three times as long.
+- How the time for running backward grows with the gaps (test/many_gaps.sh). The other times above were measured by hand.
 - The demo, and the two examples on this page, which test/readme.sh runs in a new project.
 
 The tests also compare the package with a model that walks the calendar a day at a time, and shares no arithmetic with it or with `time`. It does ask the package which dates are working days, but not which years are listed.
