@@ -62,7 +62,6 @@ fn month_in_first_cycle(day: FirstCycleDay) -> FirstCycleMonth {
   proof {
     day_is_in_its_month(day)
     months_are_nearly_even(exact_month_of(day))
-    months_are_nearly_even(exact_month_of(day) + 1)
   }
 
   nearest - Int(day < month_starts.days[nearest])

@@ -16,6 +16,7 @@ pub fn follow(steps: [Step], start: DayNumber) -> i128 {
 
   var day: i128 = start
   for at, step in steps {
+    // The day is where the steps so far lead, and it stays in range since each has a limit.
     invariant day == exact_follow(steps[..at], start)
     invariant -at * longest_move <= day - start <= at * longest_move
 
