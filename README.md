@@ -46,7 +46,7 @@ fn main() {
 
 **For a day that's open in two places, build one calendar with both weekends and both lists of holidays.** A step on each calendar isn't enough, since the second may move to a day when the first is closed. Cairo's weekend is Friday and Saturday. From Friday, January 8 of 2027, `[:following(london), :following(cairo)]` gives Sunday the 10th, when London is closed. Following on one calendar, with London's holidays and a weekend of Friday, Saturday and Sunday, gives Monday the 11th.
 
-**Put `:preceding` between `:end_of(:month)` and `:months_end_to_end`.** That step only keeps to the month's end if it starts on the last *working* day. February 2027 ends on a Sunday, so `[:end_of(:month), :months_end_to_end(1, london)]` takes February 10 to March 30. With `:preceding(london)` between the two, it gives March 31.
+**Put `:preceding` between `:end_of(:month)` and `:months_end_to_end`.** That step takes a date for its month's end only if it's the last *working* day. February 2027 ends on a Sunday, so `[:end_of(:month), :months_end_to_end(1, london)]` takes February 10 to March 30. With `:preceding(london)` between the two, it gives March 31.
 
 ## Asking about a rule
 A rule can also tell you which dates lead to a result, how long the wait can be, and whether another rule does the same. A *delay* is the number of days from a start to its result.
@@ -175,7 +175,7 @@ The tests check these things, which no proof covers:
 - The words that a rule prints as, and that a name counts for `==`.
 - The limits of `DayOffset` and `MonthOffset`, and that rules have no `==`.
 - That each call finishes on a very long rule (test/long_rules.stet), and that delays and comparing take at most 10 seconds for three steps and 1,000 holidays, and under a second for the loan above (test/many_holidays.stet).
-- How the time for running backward grows with the gaps (test/many_gaps.sh). The other times above were measured by hand.
+- How the time for running backward grows with the gaps, and that 8,000 steps take at most 10 seconds (test/many_gaps.sh). The other times above were measured by hand.
 - The demo, and the two examples on this page, which test/readme.sh runs in a new project.
 
 The tests also compare the package with a model that walks the calendar a day at a time, and shares no arithmetic with it or with `time`. It does ask the package which dates are working days, but not which years are listed.
