@@ -2,7 +2,6 @@
 // is an i128. These limits only serve to prove that it never overflows, and no rule goes past them.
 // Each follows from the ones above it, and the last is under 2^80.
 
-import hint
 import ./calendar { date_count }
 
 // A count of working days is less than `date_count`, and passes at most as many holidays. Each of
@@ -57,10 +56,9 @@ pub inline fn divided(number: i128, divisor: Int) -> (i128, Int) {
   divided_slowly(number, divisor)
 }
 
-// This takes hundreds of instructions, so it has one copy, away from the loops that divide.
+// This takes hundreds of instructions, so it stays out of the inline code above.
 fn divided_slowly(number: i128, divisor: Int) -> (i128, Int) {
   require divisor > 0
 
-  hint.no_inline()
   (number.floor_div(divisor), Int(number.floor_mod(divisor)))
 }
